@@ -1,0 +1,19 @@
+import ./helpers { tube_of }
+
+test "a tube can't go straight on, double back, leave the grid or cross itself" {
+  var shape = tube_of("5x5 0,1 R3 D2 L1")
+  expect shape.add(:left, 1) fails Refusal.not_square
+  expect shape.add(:right, 1) fails Refusal.not_square
+  expect shape.add(:down, 2) fails Refusal.off_the_grid
+  expect shape.add(:dip, 2) fails Refusal.off_the_grid
+  expect shape.add(:up, 3) fails Refusal.occupied
+  expect shape.add(:up, 0) fails Refusal.wrong_length
+  expect shape == tube_of("5x5 0,1 R3 D2 L1")
+}
+
+test "a tube can pass behind itself, and only its front cells are counted" {
+  shape = tube_of("5x4 0,1 R3 D2 L1 B U3 F")
+  expect shape.end() == Spot { x: 2, y: 0 }
+  expect count_glowing(shape.grid, shape.runs)
+    == Counts { rows: [1, 4, 1, 2], columns: [1, 1, 3, 3, 0] }
+}
