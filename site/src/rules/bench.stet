@@ -1,0 +1,110 @@
+// A puzzle that's being solved. Its runs can be laid in any order, so there may be several pieces.
+import ./puzzle { Puzzle }
+import ./space { Run, Spot }
+import ./tube { Counts, Refusal, clash, go_together }
+
+// Other files can't write `runs`, so nothing that a player does can break these claims.
+pub type Bench { pub readonly puzzle: Puzzle, pub readonly runs: List<Run?> }
+  claim @runs.size == @puzzle.lengths.size
+  claim every index in 0..@runs.size {
+    if @runs[index] is some(run) { @puzzle.allows(index, run) }
+  }
+  claim every later in 0..@runs.size {
+    every earlier in 0..later {
+      if @runs[earlier] is some(a) and @runs[later] is some(b) {
+        go_together(a, b, later - earlier)
+      }
+    }
+  }
+
+pub fn Bench.new(puzzle: Puzzle) -> Bench {
+  claim result.puzzle == puzzle and result.runs.all(run => run is none)
+
+  Bench { puzzle, runs: List.filled(puzzle.lengths.size, none) }
+}
+
+spec fn Bench.has_room_for(self, index: Int, run: Run) -> Bool {
+  @puzzle.allows(index, run) and every other in 0..@runs.size {
+    if @runs[other] is some(laid) {
+      (if other < index { go_together(laid, run, index - other) })
+        and (if other > index { go_together(run, laid, other - index) })
+    }
+  }
+}
+
+pub fn Bench.refusal(self, index: Int, run: Run) -> Refusal? {
+  require 0 <= index < @runs.size
+  claim (result is none) == @has_room_for(index, run)
+
+  // A fault in the bend itself is the most useful one to hear of, so the neighbors come first.
+  if @clash_with(index - 1, index, run) is some(refusal) { return refusal }
+  if @clash_with(index + 1, index, run) is some(refusal) { return refusal }
+  for other in 0..@runs.size {
+    if @clash_with(other, index, run) is some(refusal) { return refusal }
+  }
+
+  @puzzle.refusal(index, run)
+}
+
+fn Bench.clash_with(self, other: Int, index: Int, run: Run) -> Refusal? {
+  laid = try @run(other)
+  if other == index { return none }
+  if other < index { clash(laid, run, index - other) } else { clash(run, laid, other - index) }
+}
+
+// A run is refused only if it breaks a rule. The counts are no reason to refuse one, since it's for
+// the player to notice those.
+pub fn Bench.lay(edit self, index: Int, run: Run) {
+  require 0 <= index < @runs.size
+  claim succeeds == (old self).has_room_for(index, run)
+  claim if fails { identical(self, old self) } else { @runs[index] == run }
+  claim @puzzle == old @puzzle
+  claim every other in 0..@runs.size { other == index or @runs[other] == old @runs[other] }
+
+  if @refusal(index, run) is some(refusal) { fail refusal }
+  @runs[index] = run
+}
+
+pub fn Bench.lift(edit self, index: Int) {
+  require 0 <= index < @runs.size
+  claim @runs[index] is none and @puzzle == old @puzzle
+  claim every other in 0..@runs.size { other == index or @runs[other] == old @runs[other] }
+
+  @runs[index] = none
+}
+
+// This is none if the run isn't laid, or if the note has no such run.
+pub fn Bench.run(self, index: Int) -> Run? { try @runs.get(index) }
+
+// Where a joint is, if a pin or a run has settled that.
+pub fn Bench.joint(self, joint: Int) -> Spot? {
+  if @puzzle.pins[joint] is some(pin) { return pin }
+  if @run(joint) is some(run) { return run.from }
+  @run(joint - 1)?.to
+}
+
+pub fn Bench.laid(self) -> List<Run> { @runs.filter_map(run => run) }
+
+pub fn Bench.counts(self) -> Counts { tube.count_glowing(@puzzle.grid, @laid()) }
+
+pub fn Bench.is_whole(self) -> Bool { @runs.all(run => run is not none) }
+
+pub fn Bench.is_lit(self) -> Bool { @is_whole() and @counts() == @puzzle.counts }
+
+// The only spot that two runs ever share is the bend between them.
+pub proof fn no_spot_is_used_twice(bench: Bench, earlier: Int, later: Int, spot: Spot) {
+  require 0 <= earlier < later < bench.runs.size
+  claim if bench.runs[earlier] is some(a) and bench.runs[later] is some(b) {
+    if a.covers(spot) and b.covers(spot) { later == earlier + 1 and spot == a.to }
+  }
+}
+
+// A sign never lights with a gap in its tube, or with an end or a bend off its pin.
+pub proof fn a_lit_tube_is_unbroken(bench: Bench, index: Int) {
+  require bench.is_lit() and 0 <= index < bench.runs.size
+  claim bench.runs[index] is some(run)
+    and run.length() == bench.puzzle.lengths[index]
+    and (if index > 0 { bench.runs[index - 1]?.to == run.from })
+    and (if bench.puzzle.pins[index] is some(pin) { run.from == pin })
+    and (if bench.puzzle.pins[index + 1] is some(pin) { run.to == pin })
+}

@@ -1,0 +1,76 @@
+// What the player is told about a tube, which never includes the direction of a bend.
+import ./space { Grid, Run, Spot, is_straight }
+import ./tube { Counts, Refusal, Tube }
+
+// Run number i, counting from 0, goes from joint i to joint i + 1. So the first and last joints are
+// the tube's ends, and the others are its bends.
+pub type Puzzle {
+  pub readonly grid: Grid,
+  pub readonly lengths: List<Int>,
+  pub readonly counts: Counts,
+
+  // The spot that each joint is fixed to, if any.
+  pub readonly pins: List<Spot?>,
+}
+  claim @pins.size == @lengths.size + 1
+  claim @pins[0] is not none and @pins[@lengths.size] is not none
+
+// Makes the puzzle that has the tube's two ends fixed, and also the bends that are listed.
+pub fn Puzzle.new(shape: Tube, pinned_bends: [Int]) -> Puzzle {
+  joints = shape.joints()
+  Puzzle {
+    grid: shape.grid,
+    lengths: shape.runs.map(run => run.length()),
+    counts: tube.count_glowing(shape.grid, shape.runs),
+    pins: List.filled_by(joints.size, joint => {
+      is_end = joint == 0 or joint == shape.runs.size
+      if is_end or pinned_bends.has(joint) { some(joints[joint]) } else { none }
+    }),
+  }
+}
+
+pub fn Puzzle.pinned_bends(self) -> List<Int> {
+  var bends = List<Int>()
+  for joint in 1..@lengths.size {
+    if @pins[joint] is not none { bends.push(joint) }
+  }
+
+  bends
+}
+
+// The rules for one run, whatever other runs are in place.
+pub spec fn Puzzle.allows(self, index: Int, run: Run) -> Bool {
+  @grid.has(run.from)
+    and @grid.has(run.to)
+    and is_straight(run)
+    and run.length() == @lengths[index]
+    and every joint in 0..@pins.size { respects_pin(index, run, joint, @pins[joint]) }
+}
+
+// A pin is met by the two runs on either side of its joint, and no other run may take its spot.
+spec fn respects_pin(index: Int, run: Run, joint: Int, pin: Spot?) -> Bool {
+  spot = pin else return true
+  if joint == index {
+    run.from == spot
+  } else if joint == index + 1 {
+    run.to == spot
+  } else {
+    not run.covers(spot)
+  }
+}
+
+pub fn Puzzle.refusal(self, index: Int, run: Run) -> Refusal? {
+  require 0 <= index < @lengths.size
+  claim (result is none) == @allows(index, run)
+
+  if not @grid.has(run.from) or not @grid.has(run.to) { return :off_the_grid }
+  if run.heading() is none or run.length() != @lengths[index] { return :wrong_length }
+  for joint, pin in @pins {
+    spot = pin else continue
+    if joint == index and run.from != spot { return :misses_its_pin }
+    if joint == index + 1 and run.to != spot { return :misses_its_pin }
+    if joint != index and joint != index + 1 and run.covers(spot) { return :blocks_a_pin }
+  }
+
+  none
+}
