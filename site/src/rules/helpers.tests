@@ -1,6 +1,8 @@
 import random
+import ./bench { Bench }
+import ./puzzle { Puzzle }
 import ./route
-import ./space { Grid, Heading, Spot }
+import ./space { Grid, Heading, Run, Spot }
 import ./tube { Tube }
 
 pub fn tube_of(text: Str) -> Tube { route.parse(text) else panic("{text} isn't a route") }
@@ -18,4 +20,25 @@ pub fn random_tube(seed: Int, most_runs: Int) -> Tube {
   }
 
   shape
+}
+
+// Every answer to a puzzle, found the slow way: by trying each heading on the proved bench, and
+// asking at the end whether the sign is lit. It shares no code with the solver's search.
+pub fn every_answer(puzzle: Puzzle) -> List<List<Run>> { answers_from(Bench(puzzle), 0) }
+
+fn answers_from(bench: Bench, index: Int) -> List<List<Run>> {
+  if index == bench.runs.size {
+    return if bench.is_lit() { [bench.laid()] } else { [] }
+  }
+
+  from = bench.joint(index) else panic("the run before this one is laid")
+  var answers = List<List<Run>>()
+  for heading in Heading.all {
+    var next = bench
+    run = Run { from, to: from.moved(heading, bench.puzzle.lengths[index]) }
+    next.lay(index, run) catch _ { continue }
+    answers.append(answers_from(next, index + 1))
+  }
+
+  answers
 }
