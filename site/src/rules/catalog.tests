@@ -1,0 +1,17 @@
+import ./bench { Bench }
+import ./setter
+
+test "an order has the setter's pins, and its answer lights it" {
+  set_time_limit(2m)
+  listed = orders[each(0..orders.size)]
+  expect listed.puzzle == setter.set(listed.answer, budget: 10_000_000)
+
+  var bench = Bench(listed.puzzle)
+  for index, run in listed.answer.runs { bench.lay(index, run) }
+  expect bench.is_lit()
+}
+
+test "each order is found by its own id" {
+  for listed in orders { expect find(listed.id) == listed }
+  expect find("nowhere") is none
+}
