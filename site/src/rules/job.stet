@@ -1,0 +1,158 @@
+// The player's work on a puzzle: the bench, and what they're doing at it.
+import ./bench { Bench }
+import ./space { Heading, Run, Spot }
+import ./tube { Tube }
+
+// A place where run number `index` can be laid from. A forward tip is at the run's start, and a
+// backward one is at its end, so that the note is followed in reverse.
+pub data Tip { index: Int, at: Spot, is_forward: Bool }
+
+pub type Hand =
+  | bending(tip: Tip)
+  | holding(index: Int)            // A run that's already laid has been picked.
+  | placing(index: Int, at: Spot)  // A run from the middle is waiting for a spot to start from.
+
+pub type Job { pub readonly bench: Bench, pub readonly hand: Hand }
+
+// Takes up a bench at its first loose end.
+pub fn Job.new(bench: Bench) -> Job {
+  var job = Job { bench, hand: :holding(0) }
+  job.next_tip()
+  job
+}
+
+pub fn Job.tip(self) -> Tip? {
+  if @hand is :bending(tip) { tip } else { none }
+}
+
+// The run on the note that the hand is concerned with.
+pub fn Job.index(self) -> Int {
+  match @hand {
+    :bending(tip) => tip.index
+    :holding(index) | :placing(index, _) => index
+  }
+}
+
+// Every loose end of the tube, in the note's order.
+pub fn Job.tips(self) -> List<Tip> {
+  var tips = List<Tip>()
+  for index, run in @bench.runs {
+    if run is not none { continue }
+    if @bench.joint(index) is some(at) { tips.push(Tip { index, at, is_forward: true }) }
+    if @bench.joint(index + 1) is some(at) { tips.push(Tip { index, at, is_forward: false }) }
+  }
+
+  tips
+}
+
+fn Job.run_from(self, tip: Tip, heading: Heading) -> Run {
+  run = Run { from: tip.at, to: tip.at.moved(heading, @bench.puzzle.lengths[tip.index]) }
+  if tip.is_forward { run } else { run.reversed() }
+}
+
+// The ways that the next run could go without breaking a rule.
+pub fn Job.open_headings(self) -> List<Heading> {
+  tip = @tip() else return []
+  Heading.all.filter(heading => @bench.refusal(tip.index, @run_from(tip, heading)) is none)
+}
+
+// Lays the next run from the tip, and moves on to that run's far end.
+pub fn Job.bend(edit self, heading: Heading) {
+  tip = @tip() else return
+  run = @run_from(tip, heading)
+  @bench.lay(tip.index, run)
+  next = if tip.is_forward {
+    Tip { index: tip.index + 1, at: run.to, is_forward: true }
+  } else {
+    Tip { index: tip.index - 1, at: run.from, is_forward: false }
+  }
+
+  @hand = if @tips().has(next) { :bending(next) } else { :holding(tip.index) }
+}
+
+// The run that `take_back` would lift: the one that's been picked, or the one that leads to the
+// tip.
+pub fn Job.run_behind(self) -> Run? { @bench.run(try @index_behind()) }
+
+fn Job.index_behind(self) -> Int? {
+  match @hand {
+    :bending(tip) => if tip.is_forward { tip.index - 1 } else { tip.index + 1 }
+    :holding(index) => index
+    :placing(_, _) => none
+  }
+}
+
+// The hand goes on the same way as before, unless only the run's other end is joined to anything.
+pub fn Job.take_back(edit self) {
+  index = @index_behind() else return
+  run = @bench.run(index) else return
+  was_forward = @tip()?.is_forward else true
+  @bench.lift(index)
+
+  tips = @tips().filter(tip => tip.index == index)
+  retraced = Tip { index, at: if was_forward { run.from } else { run.to }, is_forward: was_forward }
+  @hand = :bending(if tips.size == 1 { tips[0] } else { retraced })
+}
+
+// Moves to the next of `tips` after the one in hand, and from the last to the first.
+pub fn Job.cycle(edit self, tips: [Tip]) {
+  current = tips.find_where(tip => @tip() == tip) else -1
+  if not tips.is_empty() { @hand = :bending(tips[(current + 1) % tips.size]) }
+}
+
+pub fn Job.next_tip(edit self) { @cycle(@tips()) }
+
+// Picks a run on the note. If both of its ends are known, picking it again changes ends.
+pub fn Job.pick(edit self, index: Int) {
+  tips = @tips().filter(tip => tip.index == index)
+  grid = @bench.puzzle.grid
+  if @bench.run(index) is not none {
+    @hand = :holding(index)
+  } else if tips.is_empty() {
+    @hand = :placing(index, Spot { x: grid.width / 2, y: grid.height / 2 })
+  } else {
+    @cycle(tips)
+  }
+}
+
+// Whether the run in hand is joined to nothing, so that it could start anywhere.
+pub fn Job.is_adrift(self) -> Bool {
+  @bench.joint(@index()) is none and @bench.joint(@index() + 1) is none
+}
+
+// Moves the spot where a run from the middle will start.
+pub fn Job.aim(edit self, heading: Heading) {
+  :placing(index, at) = @hand else return
+  next = at.moved(heading, 1)
+  if @bench.puzzle.grid.has(next) { @hand = :placing(index, next) }
+}
+
+pub fn Job.set_down(edit self, at: Spot) {
+  if @is_adrift() and @bench.puzzle.grid.has(at) {
+    @hand = :bending(Tip { index: @index(), at, is_forward: true })
+  }
+}
+
+pub type Help = lifted(count: Int) | laid(index: Int)
+
+// Takes off every run that's out of place. If there's none, this lays one more.
+pub fn Job.hint(edit self, answer: Tube) -> Help? {
+  var lifted = 0
+  for index, run in answer.runs {
+    if @bench.run(index) is some(laid) and laid != run {
+      @bench.lift(index)
+      lifted += 1
+    }
+  }
+
+  if not @tips().any(tip => @tip() == tip) { @next_tip() }
+  if lifted > 0 { return :lifted(lifted) }
+
+  tip = try @tip()
+  run = if tip.is_forward { answer.runs[tip.index] } else { answer.runs[tip.index].reversed() }
+  @bend(run.heading() else panic("a tube's runs are straight")) catch _ {
+    panic("a run of the answer fits with the rest of the answer")
+  }
+
+  :laid(tip.index)
+}
