@@ -1,0 +1,53 @@
+// Where things go on a canvas. Pictures are drawn in cells, with the middle of the top left cell at
+// 0,0, and a Frame turns those into pixels.
+import ../rules/space { Grid, Spot }
+
+pub data Point { x: F64, y: F64 }
+
+pub fn Point.distance_to(self, other: Point) -> F64 { (@x - other.x).hypot(@y - other.y) }
+
+pub fn Point.toward(self, other: Point, distance: F64) -> Point {
+  share = distance / max(@distance_to(other), 0.001)
+  Point { x: @x + (other.x - @x) * share, y: @y + (other.y - @y) * share }
+}
+
+// The back layer is drawn a little down and to the right, so that it shows behind the front one.
+const back_offset = 0.22
+
+pub fn point_of(spot: Spot) -> Point {
+  offset = back_offset * F64(spot.layer)
+  Point { x: F64(spot.x) + offset, y: F64(spot.y) + offset }
+}
+
+// The spot on a layer whose cell has this point in it.
+pub fn Point.spot(self, layer: Int) -> Spot {
+  Spot { x: @x.round().to_int_clamped(-99, 99), y: @y.round().to_int_clamped(-99, 99), layer }
+}
+
+// The counts go above the grid and to its left, so those sides need more room.
+const margin_before = 1.0
+const margin_after = 0.5
+const largest_cell = 92.0
+
+pub data Frame { width: F64, height: F64, cell: F64, origin: Point }
+
+// Fits a grid in the middle of a canvas of this size.
+pub fn Frame.new(grid: Grid, width: F64, height: F64) -> Frame {
+  across = F64(grid.width) + margin_before + margin_after
+  down = F64(grid.height) + margin_before + margin_after
+  cell = min(width / across, height / down).clamp(1.0, largest_cell)
+  origin = Point {
+    x: (width - across * cell) / 2.0 + (margin_before + 0.5) * cell,
+    y: (height - down * cell) / 2.0 + (margin_before + 0.5) * cell,
+  }
+
+  Frame { width, height, cell, origin }
+}
+
+pub fn Frame.to_pixels(self, point: Point) -> Point {
+  Point { x: @origin.x + point.x * @cell, y: @origin.y + point.y * @cell }
+}
+
+pub fn Frame.to_cells(self, pixel: Point) -> Point {
+  Point { x: (pixel.x - @origin.x) / @cell, y: (pixel.y - @origin.y) / @cell }
+}

@@ -1,0 +1,71 @@
+// The tube itself: painted black, unlit, or glowing.
+import browser
+import ./brush { Brush }
+import ./frame { Point }
+import ./strands { Strand }
+import ../rules/order { Glow, Glows }
+
+const thickness = 0.25
+
+pub fn painted(brush: Brush, points: [Point], rim: Str) {
+  brush.line(points, thickness + 0.03, rim)
+  brush.line(points, thickness - 0.02, "#050507")
+  brush.line(shifted(points, -0.04), 0.03, "rgb(255 255 255 / 0.14)")
+}
+
+// Unlit neon is a milky white, whatever color it will be. `body` says how well the room is lit.
+pub fn unlit(brush: Brush, points: [Point], body: Str) {
+  brush.line(shifted(points, 0.07), thickness + 0.04, "rgb(0 0 0 / 0.4)")
+  brush.line(points, thickness, body)
+  brush.line(points, thickness * 0.6, "rgb(255 255 255 / 0.16)")
+  brush.line(shifted(points, -0.04), 0.035, "rgb(255 255 255 / 0.3)")
+}
+
+fn shifted(points: [Point], by: F64) -> List<Point> {
+  points.map(point => Point { x: point.x + by, y: point.y + by })
+}
+
+// A glow's color, mixed with some white.
+fn tint(glow: Glow, white: F64, opacity: F64) -> Text {
+  (r, g, b) = glow.rgb
+  channels = [r, g, b].map(level => (F64(level) + F64(255 - level) * white).to_fixed(0))
+  "rgb({channels.join(" ")} / {opacity.to_fixed(3)})"
+}
+
+// Paints a finished sign, some seconds after it was switched on.
+pub fn sign(brush: Brush, all: [Strand], glows: Glows, seconds: F64) {
+  glowing = all.filter(strand => strand.is_glowing)
+  for number, strand in glowing {
+    light_wall(
+      brush,
+      strand.points,
+      glows[number % glows.size],
+      strands.brightness(number, seconds),
+    )
+  }
+
+  for strand in all {
+    if not strand.is_glowing { painted(brush, strand.points, "rgb(0 0 0 / 0.4)") }
+  }
+
+  for number, strand in glowing {
+    unlit(brush, strand.points, "#37323f")
+    lit(brush, strand.points, glows[number % glows.size], strands.brightness(number, seconds))
+  }
+}
+
+// Dodging multiplies what's there, so the bricks brighten and the mortar stays dark.
+fn light_wall(brush: Brush, points: [Point], glow: Glow, power: F64) {
+  brush.pen.global_composite_operation = :color_dodge
+  brush.haze(points, 2.2, 2.6, tint(glow, 0.15, 0.7 * power))
+  brush.pen.global_composite_operation = :lighter
+  brush.haze(points, 0.8, 1.4, tint(glow, 0.0, 0.16 * power))
+  brush.pen.global_composite_operation = :source_over
+}
+
+fn lit(brush: Brush, points: [Point], glow: Glow, power: F64) {
+  brush.haze(points, thickness * 1.4, 0.4, tint(glow, 0.0, 0.9 * power))
+  brush.line(points, thickness, tint(glow, 0.12, power))
+  brush.line(points, thickness * 0.68, tint(glow, 0.55, power))
+  brush.line(points, thickness * 0.36, tint(glow, 0.92, power))
+}

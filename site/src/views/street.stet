@@ -1,0 +1,31 @@
+// The first screen: the shop's own sign.
+import ./picture { Picture }
+import ../paint/scene { Scene }
+import ../rules/route
+
+const shop_route =
+  "14x20 0,5 U2 R1 B U1 F U1 R1 U1 R2 D1 R1 D3 L1 D1 L1 D1 L1 D4 R1 D1 R1 D1 R5 U1 "
+    + "R2 U1 R2 U1 L2 U1 L1 U1 L4 D1 L1 D1 R1 D1 R3 B D3 L3 F D6 L1 B U3 R2 F R2 U1 L1 U2"
+
+const shop_sign = Scene.sign(
+  route.parse(shop_route) else panic("the shop's sign has a faulty route"),
+  [:amber, :pink, :blue, :blue],
+)
+
+pub view Street() {
+  <title>"Bending the Glass Flamingo"</title>
+  <main class="street">
+    <header class="shopfront">
+      <div class="pitch">
+        <h1 class="neon"><span class="neon">"Bending the "</span>"Glass Flamingo"</h1>
+        <p>
+          "The sign maker's note gives the length of every straight run of the tube. It doesn't say "
+          "which way a single bend turns. Work that out, and the sign lights up."
+        </p>
+      </div>
+      <div class="window">
+        <Picture scene={shop_sign} flickers={true} role="img" aria-label="A neon flamingo"/>
+      </div>
+    </header>
+  </main>
+}
