@@ -1,5 +1,15 @@
+// Chooses the screen. Its address is only a query, so the site works on any static host.
+import site
+import ./rules/catalog
 import ./views/street { Street }
+import ./views/workbench { Workbench }
 
-view Page() {
-  <Street/>
+const config = site.Config { base: "./" }
+
+view Page(order: Text = "") at "/" {
+  if catalog.find(order) is some(found) {
+    <Workbench key={found.id} order={found}/>
+  } else {
+    <Street/>
+  }
 }

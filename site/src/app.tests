@@ -1,4 +1,4 @@
-import test_tabs { open_tab, role, wait }
+import test_tabs { css, open_tab, role, wait }
 
 with test_tabs
 
@@ -9,4 +9,13 @@ test "the shop's sign starts dark, and flickers on" {
   expect tab.color_at(sign, box.width / 2.0, box.height / 2.0).r < 80
   wait(3s)
   expect tab.color_at(sign, box.width / 2.0, box.height / 2.0).r > 80
+}
+
+test "an order opens from its card, and the way back leads to all of them" {
+  tab = open_tab("/")
+  expect tab.count(css("a.order")) == 15
+  tab.click(css("a.order", showing: "Nine Lives Books"))
+  expect tab.texts(css("h1")) == ["Nine Lives Books"]
+  tab.click("All orders")
+  expect tab.is_visible("Tonight's orders")
 }

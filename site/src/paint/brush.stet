@@ -53,3 +53,30 @@ pub fn Brush.disc(self, center: Point, radius: F64, color: Str) {
   @pen.fill_style = color
   @pen.fill()
 }
+
+pub fn Brush.ring(self, center: Point, radius: F64, width: F64, color: Str) {
+  @pen.begin_path()
+  @pen.arc(center.x, center.y, radius, 0, tau)
+  @pen.line_width = width
+  @pen.stroke_style = color
+  @pen.stroke()
+}
+
+pub fn Brush.tile(self, center: Point, width: F64, height: F64, color: Str) {
+  @pen.begin_path()
+  @pen.round_rect(center.x - width / 2.0, center.y - height / 2.0, width, height, 0.1)
+  @pen.fill_style = color
+  @pen.fill()
+}
+
+// Browsers round tiny font sizes, so this sets the text large and scales it down.
+pub fn Brush.label(self, text: Str, center: Point, size: F64, color: Str) {
+  @pen.save()
+  @pen.translate(center.x, center.y)
+  @pen.scale(size / 100.0, size / 100.0)
+  @pen.font = "700 100px system-ui, sans-serif"
+  @pen.text_align = :center
+  @pen.fill_style = color
+  @pen.fill_text(text, 0, 36)
+  @pen.restore()
+}

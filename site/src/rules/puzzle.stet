@@ -74,3 +74,16 @@ pub fn Puzzle.refusal(self, index: Int, run: Run) -> Refusal? {
 
   none
 }
+
+// How many spots the tube takes on the back layer. A player could add this up from the note.
+pub fn Puzzle.dark_spots(self) -> Int { @lengths.sum() + 1 - @counts.rows.sum() }
+
+const pin_letters = "BCDEFGHIJKLMNOPQRSTUVWXYbcdefghijklmnopqrstuvwxy"
+
+// The ends are A and Z, and the pinned bends take the letters between. Other joints have none.
+pub fn Puzzle.letter(self, joint: Int) -> Text? {
+  if joint == 0 { return "A" }
+  if joint == @lengths.size { return "Z" }
+  number = try @pinned_bends().find(joint)
+  "{Char(pin_letters[number % pin_letters.size])}"
+}

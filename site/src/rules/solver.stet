@@ -42,7 +42,7 @@ fn Search.new(puzzle: Puzzle, known: [Run], budget: Int) -> Search {
     is_taken: List.filled(puzzle.grid.width * puzzle.grid.height * 2, false),
     rows_left: puzzle.counts.rows,
     columns_left: puzzle.counts.columns,
-    dark_left: puzzle.lengths.sum() + 1 - puzzle.counts.rows.sum(),
+    dark_left: puzzle.dark_spots(),
   }
 }
 

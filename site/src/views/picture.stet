@@ -1,5 +1,6 @@
 // A canvas that shows a scene, at whatever size the styles give it.
 import browser
+import ../paint/board
 import ../paint/brush { Brush }
 import ../paint/frame { Frame }
 import ../paint/glass
@@ -55,6 +56,7 @@ fn paint(canvas: HTMLCanvasElement, scene: Scene, seconds_on: F64) {
   brush = Brush(pen, Frame(scene.grid(), width, height), pixel_ratio)
   wall.paint(brush)
   match scene {
+    :board(work) => board.paint(brush, work)
     :sign(tube, glows) =>
       glass.sign(brush, strands.of(tube.runs.map(run => some(run))), glows, seconds_on)
   }

@@ -1,6 +1,9 @@
-// The first screen: the shop's own sign.
+// The first screen: the shop's own sign, and its orders.
 import ./picture { Picture }
-import ../paint/scene { Scene }
+import ../paint/scene { Board, Scene }
+import ../rules/bench { Bench }
+import ../rules/catalog
+import ../rules/order { Order }
 import ../rules/route
 
 const shop_route =
@@ -27,5 +30,24 @@ pub view Street() {
         <Picture scene={shop_sign} flickers={true} role="img" aria-label="A neon flamingo"/>
       </div>
     </header>
+    <section aria-labelledby="orders">
+      <header><h2 id="orders">"Tonight's orders"</h2></header>
+      <ol class="orders">
+        for order in catalog.orders key order.id { <li><Card order={order}/></li> }
+      </ol>
+    </section>
   </main>
+}
+
+view Card(order: Order) {
+  <a class="order" href="?order={order.id}">
+    <div class="thumbnail">
+      <Picture
+        scene={:board(Board { ..Board.of_bench(Bench(order.puzzle)), wanted: none })}
+        aria-hidden="true"
+      />
+    </div>
+    <strong>{order.customer}</strong>
+    <small>"{order.puzzle.lengths.size} runs"</small>
+  </a>
 }

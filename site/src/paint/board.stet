@@ -1,0 +1,75 @@
+// The board that a sign is bent on: its cells, its counts, the tube so far and the pins.
+import ./brush { Brush }
+import ./frame { Point, point_of }
+import ./glass
+import ./scene { Board, Pin }
+import ./strands
+import ../rules/space { Run }
+import ../rules/tube { Counts }
+
+const brass = "#e9c46a"
+
+pub fn paint(brush: Brush, board: Board) {
+  laid = board.runs.filter_map(run => run)
+  counts = tube.count_glowing(board.grid, laid)
+  paint_cells(brush, board, laid, counts)
+  if board.wanted is some(wanted) { paint_counts(brush, wanted, counts) }
+
+  all = strands.of(board.runs)
+  for strand in all {
+    if not strand.is_glowing { glass.painted(brush, strand.points, "#8d84a3") }
+  }
+
+  for strand in all {
+    if strand.is_glowing { glass.unlit(brush, strand.points, "#dcc6e0") }
+  }
+
+  for pin in board.pins { paint_pin(brush, pin) }
+}
+
+// A cell fades once its row or its column has all the glow that it needs.
+fn paint_cells(brush: Brush, board: Board, laid: [Run], counts: Counts) {
+  (width, height) = (F64(board.grid.width), F64(board.grid.height))
+  middle = Point { x: (width - 1.0) / 2.0, y: (height - 1.0) / 2.0 }
+  brush.tile(middle, width + 0.14, height + 0.14, "#0e0b14")
+  for y in 0..board.grid.height {
+    for x in 0..board.grid.width {
+      center = Point { x: F64(x), y: F64(y) }
+      is_ruled_out = board.wanted is some(wanted)
+        and (counts.rows[y] >= wanted.rows[y] or counts.columns[x] >= wanted.columns[x])
+      if tube.glows(laid, x, y) {
+        brush.tile(center, 0.94, 0.94, "#6b2450")
+      } else if is_ruled_out {
+        brush.tile(center, 0.94, 0.94, "#18141f")
+      } else {
+        brush.tile(center, 0.94, 0.94, "#2c2740")
+        brush.disc(center, 0.04, "#5d557a")
+      }
+    }
+  }
+}
+
+fn paint_counts(brush: Brush, wanted: Counts, counts: Counts) {
+  for y, count in wanted.rows {
+    paint_count(brush, Point { x: -1.0, y: F64(y) }, count, counts.rows[y])
+  }
+
+  for x, count in wanted.columns {
+    paint_count(brush, Point { x: F64(x), y: -1.0 }, count, counts.columns[x])
+  }
+}
+
+// The three states differ in shape as well as in color.
+fn paint_count(brush: Brush, center: Point, wanted: Int, count: Int) {
+  if count > wanted { brush.disc(center, 0.34, "#d92638") }
+  if count == wanted { brush.ring(center, 0.32, 0.03, "#2f8a5b") }
+  brush.label("{wanted}", center, 0.42, if count == wanted { "#5fdc9a" } else { "#f4eefc" })
+}
+
+fn paint_pin(brush: Brush, pin: Pin) {
+  center = point_of(pin.at)
+  (face, ink) = if pin.at.layer == space.front { (brass, "#241703") } else { ("#050507", brass) }
+  brush.disc(center, 0.25, face)
+  brush.ring(center, 0.25, 0.035, brass)
+  brush.label(pin.letter, center, 0.32, ink)
+}

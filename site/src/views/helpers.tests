@@ -1,0 +1,32 @@
+import test_tabs { BrowserTab, TestColor, css }
+import ../paint/frame { Frame, Point }
+import ../rules/space { Grid }
+
+// A tab that shows a board, addressed by the board's cells.
+pub data Seat { tab: BrowserTab, grid: Grid }
+
+pub fn board() -> Text { css(".stage canvas") }
+
+fn Seat.pixel(self, x: F64, y: F64) -> Point {
+  box = @tab.bounding_box(board())
+  Frame(@grid, box.width, box.height).to_pixels(Point { x, y })
+}
+
+pub fn Seat.color(self, x: F64, y: F64) -> TestColor {
+  pixel = @pixel(x, y)
+  @tab.color_at(board(), pixel.x, pixel.y)
+}
+
+// The cells as they're painted, a row at a time: # glows, o is still open, and . is ruled out. It
+// looks in each cell's top right corner, where no tube reaches.
+pub fn Seat.cells(self) -> List<Text> {
+  List.filled_by(
+    @grid.height,
+    y => List
+      .filled_by(@grid.width, x => {
+        red = @color(F64(x) + 0.38, F64(y) - 0.38).r
+        if red > 95 { "#" } else if red > 40 { "o" } else { "." }
+      })
+      .join(""),
+  )
+}

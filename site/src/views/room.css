@@ -1,0 +1,45 @@
+.room {
+  display: grid;
+  grid-template: auto minmax(0, 1fr) / minmax(0, 1fr) clamp(19rem, 30vw, 24rem);
+  height: 100dvh;
+}
+
+header {
+  grid-column: 1 / -1;
+  display: flex;
+  align-items: center;
+  gap: 0.4rem;
+  padding: 0.4rem 0.6rem;
+  border-bottom: 1px solid var(--edge);
+}
+
+h1 {
+  flex: 1;
+  overflow: hidden;
+  font-size: 1.35rem;
+  font-style: italic;
+  font-weight: 400;
+  letter-spacing: 0;
+  text-overflow: ellipsis;
+  white-space: nowrap;
+}
+
+.stage { position: relative }
+.stage :global(canvas) { position: absolute; inset: 0 }
+
+.desk {
+  display: flex;
+  flex-direction: column;
+  gap: 1rem;
+  padding: 1.6rem 1.2rem 1.2rem;
+  overflow-y: auto;
+  border-left: 1px solid var(--edge);
+  background: var(--panel);
+}
+
+@media (max-width: 44rem) {
+  .room { grid-template: auto minmax(19rem, 1fr) auto / minmax(0, 1fr); height: auto; min-height: 100dvh }
+  header { padding-block: 0.1rem }
+  h1 { font-size: 1.15rem }
+  .desk { gap: 0.5rem; padding: 0.6rem; border-left: 0 }
+}

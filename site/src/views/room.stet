@@ -1,0 +1,17 @@
+// The layout of a screen where glass is bent: a bar, a board, and a column beside it.
+import icons { Icon }
+
+pub view Room(heading: Str, buttons: view(), board: view(), children: view(), ...main) {
+  <title>"{heading} · Bending the Glass Flamingo"</title>
+  <main class="room" ...>
+    <header>
+      <a class="button ghost icon" href="?" aria-label="All orders">
+        <Icon name={icons.arrow_left}/>
+      </a>
+      <h1>{heading}</h1>
+      buttons()
+    </header>
+    <div class="stage">board()</div>
+    <div class="desk">children()</div>
+  </main>
+}
