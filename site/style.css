@@ -13,10 +13,13 @@
   --blue: #32b4ff;
   --flame: #ffb347;
   --font-heading: Georgia, "Liberation Serif", serif;
+  --font-size: 1rem;
   --radius: 10px;
 }
 
 html, body { background: var(--night) }
+
+h1, h2, p { margin: 0 }
 
 canvas { display: block; width: 100%; height: 100% }
 
@@ -28,4 +31,14 @@ canvas { display: block; width: 100%; height: 100% }
   font-weight: 400;
   letter-spacing: 0;
   text-shadow: 0 0 0.04em #fff, 0 0 0.14em var(--gas), 0 0 0.4em var(--gas), 0 0 1em var(--gas);
+}
+
+/* The buttons and the line of text beside a board. */
+.tools { display: grid; grid-template-columns: repeat(3, 1fr); gap: 0.4rem }
+.tools button { gap: 0.3rem; padding-inline: 0.3rem; font-size: 0.9rem; white-space: nowrap }
+.message { min-height: 3em; line-height: 1.4 }
+.message.complaint { color: var(--flame) }
+
+@media (max-width: 44rem) {
+  .message { font-size: 0.9rem }
 }

@@ -4,6 +4,7 @@ import ./frame { Point, point_of }
 import ./glass
 import ./scene { Board, Pin }
 import ./strands
+import ./torch
 import ../rules/space { Run }
 import ../rules/tube { Counts }
 
@@ -14,8 +15,20 @@ pub fn paint(brush: Brush, board: Board) {
   counts = tube.count_glowing(board.grid, laid)
   paint_cells(brush, board, laid, counts)
   if board.wanted is some(wanted) { paint_counts(brush, wanted, counts) }
+  if board.held is some(run) { torch.held(brush, run) }
+  paint_tube(brush, board.runs)
+  for at in board.loose_ends { torch.loose_end(brush, at) }
+  if board.grip is some(grip) {
+    torch.options(brush, grip)
+    torch.heat(brush, grip.at)
+  }
 
-  all = strands.of(board.runs)
+  for pin in board.pins { paint_pin(brush, pin) }
+  if board.cursor is some(at) { torch.cursor(brush, at) }
+}
+
+fn paint_tube(brush: Brush, runs: [Run?]) {
+  all = strands.of(runs)
   for strand in all {
     if not strand.is_glowing { glass.painted(brush, strand.points, "#8d84a3") }
   }
@@ -23,8 +36,6 @@ pub fn paint(brush: Brush, board: Board) {
   for strand in all {
     if strand.is_glowing { glass.unlit(brush, strand.points, "#dcc6e0") }
   }
-
-  for pin in board.pins { paint_pin(brush, pin) }
 }
 
 // A cell fades once its row or its column has all the glow that it needs.

@@ -4,6 +4,8 @@ import ../rules/space { Grid, Spot }
 
 pub data Point { x: F64, y: F64 }
 
+pub fn Point.plus(self, other: Point) -> Point { Point { x: @x + other.x, y: @y + other.y } }
+
 pub fn Point.distance_to(self, other: Point) -> F64 { (@x - other.x).hypot(@y - other.y) }
 
 pub fn Point.toward(self, other: Point, distance: F64) -> Point {
@@ -31,17 +33,22 @@ const largest_cell = 92.0
 
 pub data Frame { width: F64, height: F64, cell: F64, origin: Point }
 
-// Fits a grid in the middle of a canvas of this size.
+// Fits a grid in a canvas of this size.
 pub fn Frame.new(grid: Grid, width: F64, height: F64) -> Frame {
   across = F64(grid.width) + margin_before + margin_after
   down = F64(grid.height) + margin_before + margin_after
   cell = min(width / across, height / down).clamp(1.0, largest_cell)
   origin = Point {
-    x: (width - across * cell) / 2.0 + (margin_before + 0.5) * cell,
-    y: (height - down * cell) / 2.0 + (margin_before + 0.5) * cell,
+    x: first_middle(grid.width, width, cell),
+    y: first_middle(grid.height, height, cell),
   }
 
   Frame { width, height, cell, origin }
+}
+
+// The grid is centered, unless that would leave no room for the counts.
+fn first_middle(cells: Int, pixels: F64, cell: F64) -> F64 {
+  max((pixels - F64(cells) * cell) / 2.0, margin_before * cell) + cell / 2.0
 }
 
 pub fn Frame.to_pixels(self, point: Point) -> Point {

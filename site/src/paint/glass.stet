@@ -15,7 +15,6 @@ pub fn painted(brush: Brush, points: [Point], rim: Str) {
 
 // Unlit neon is a milky white, whatever color it will be. `body` says how well the room is lit.
 pub fn unlit(brush: Brush, points: [Point], body: Str) {
-  brush.line(shifted(points, 0.07), thickness + 0.04, "rgb(0 0 0 / 0.4)")
   brush.line(points, thickness, body)
   brush.line(points, thickness * 0.6, "rgb(255 255 255 / 0.16)")
   brush.line(shifted(points, -0.04), 0.035, "rgb(255 255 255 / 0.3)")
@@ -32,16 +31,11 @@ fn tint(glow: Glow, white: F64, opacity: F64) -> Text {
   "rgb({channels.join(" ")} / {opacity.to_fixed(3)})"
 }
 
-// Paints a finished sign, some seconds after it was switched on.
-pub fn sign(brush: Brush, all: [Strand], glows: Glows, seconds: F64) {
+// Paints a finished sign, whose glowing strands take the colors and the powers in turn.
+pub fn sign(brush: Brush, all: [Strand], glows: Glows, powers: [F64]) {
   glowing = all.filter(strand => strand.is_glowing)
   for number, strand in glowing {
-    light_wall(
-      brush,
-      strand.points,
-      glows[number % glows.size],
-      strands.brightness(number, seconds),
-    )
+    light_wall(brush, strand.points, glows[number % glows.size], powers[number % powers.size])
   }
 
   for strand in all {
@@ -50,16 +44,16 @@ pub fn sign(brush: Brush, all: [Strand], glows: Glows, seconds: F64) {
 
   for number, strand in glowing {
     unlit(brush, strand.points, "#37323f")
-    lit(brush, strand.points, glows[number % glows.size], strands.brightness(number, seconds))
+    lit(brush, strand.points, glows[number % glows.size], powers[number % powers.size])
   }
 }
 
 // Dodging multiplies what's there, so the bricks brighten and the mortar stays dark.
 fn light_wall(brush: Brush, points: [Point], glow: Glow, power: F64) {
   brush.pen.global_composite_operation = :color_dodge
-  brush.haze(points, 2.2, 2.6, tint(glow, 0.15, 0.7 * power))
+  brush.haze(points, 2.2, 2.6, tint(glow, 0.25, 0.52 * power))
   brush.pen.global_composite_operation = :lighter
-  brush.haze(points, 0.8, 1.4, tint(glow, 0.0, 0.16 * power))
+  brush.haze(points, 0.8, 1.4, tint(glow, 0.0, 0.17 * power))
   brush.pen.global_composite_operation = :source_over
 }
 

@@ -1,5 +1,7 @@
 // All that a canvas shows, as a plain value, so that it's painted again only when that changes.
+import ./grip { Grip }
 import ../rules/bench { Bench }
+import ../rules/job { Job }
 import ../rules/order { Glows }
 import ../rules/space { Grid, Run, Spot }
 import ../rules/tube { Counts, Tube }
@@ -16,7 +18,16 @@ pub fn Scene.grid(self) -> Grid {
 pub data Pin { letter: Text, at: Spot }
 
 // A sign that's still being made.
-pub data Board { grid: Grid, runs: List<Run?>, pins: List<Pin>, wanted: Counts? = none }
+pub data Board {
+  grid: Grid,
+  runs: List<Run?>,
+  pins: List<Pin>,
+  wanted: Counts? = none,
+  loose_ends: List<Spot> = [],
+  grip: Grip? = none,
+  held: Run? = none,
+  cursor: Spot? = none,
+}
 
 pub fn Board.of_bench(bench: Bench) -> Board {
   var pins = List<Pin>()
@@ -26,5 +37,16 @@ pub fn Board.of_bench(bench: Bench) -> Board {
     }
   }
 
-  Board { grid: bench.puzzle.grid, runs: bench.runs, pins, wanted: bench.puzzle.counts }
+  Board { grid: bench.puzzle.grid, runs: bench.runs, pins }
+}
+
+pub fn Board.of_job(job: Job) -> Board {
+  Board {
+    ..Board.of_bench(job.bench),
+    wanted: job.bench.puzzle.counts,
+    loose_ends: job.tips().map(tip => tip.at),
+    grip: Grip.of_job(job),
+    held: if job.hand is :holding(index) { job.bench.run(index) } else { none },
+    cursor: if job.hand is :placing(_, at) { at } else { none },
+  }
 }

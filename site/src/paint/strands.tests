@@ -11,8 +11,9 @@ test "a strand ends where the tube changes layers, or where a run is missing" {
   expect outline(runs) == [(true, 2), (true, 2), (false, 4), (true, 2)]
 }
 
-test "a strand starts dark, falters three times, and is steady once it has warmed up" (number: u8) {
-  levels = List.filled_by(301, step => brightness(number, warm_up_seconds * F64(step) / 300.0))
+test "a strand starts dark, falters three times, and is steady once it has warmed up" {
+  number = each(0..3)
+  levels = List.filled_by(301, step => powers(warm_up_seconds * F64(step) / 300.0)[number])
   drops = List.filled_by(300, step => levels[step] - levels[step + 1]).count(drop => drop > 0.2)
   expect levels[0] == 0.0 and drops == 3 and levels[300] == 1.0
 }

@@ -7,6 +7,8 @@ pub const orders: List<Order> = entries.map(entry => entry.order())
 
 pub fn find(id: Str) -> Order? { orders.first_where(it => it.id == id) }
 
+pub fn after(id: Str) -> Order? { orders.get((try orders.find_where(it => it.id == id)) + 1) }
+
 // The pins are written out so that the page needn't search for them. A test checks that they're
 // the setter's own.
 data Entry {

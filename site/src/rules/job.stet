@@ -1,7 +1,7 @@
 // The player's work on a puzzle: the bench, and what they're doing at it.
 import ./bench { Bench }
 import ./space { Heading, Run, Spot }
-import ./tube { Tube }
+import ./tube { Refusal, Tube }
 
 // A place where run number `index` can be laid from. A forward tip is at the run's start, and a
 // backward one is at its end, so that the note is followed in reverse.
@@ -33,6 +33,11 @@ pub fn Job.index(self) -> Int {
   }
 }
 
+// Where the hand is, unless it's holding a whole run.
+pub fn Job.spot(self) -> Spot? {
+  if @hand is :placing(_, at) { at } else { @tip()?.at }
+}
+
 // Every loose end of the tube, in the note's order.
 pub fn Job.tips(self) -> List<Tip> {
   var tips = List<Tip>()
@@ -59,6 +64,7 @@ pub fn Job.open_headings(self) -> List<Heading> {
 // Lays the next run from the tip, and moves on to that run's far end.
 pub fn Job.bend(edit self, heading: Heading) {
   tip = @tip() else return
+  if heading.axis == :deep and @bench.puzzle.lengths[tip.index] != 1 { fail Refusal.wrong_length }
   run = @run_from(tip, heading)
   @bench.lay(tip.index, run)
   next = if tip.is_forward {

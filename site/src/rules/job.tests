@@ -1,7 +1,6 @@
 import ./helpers { random_tube, tube_of }
 import ./puzzle { Puzzle }
 import ./setter
-import ./tube { Refusal }
 
 fn new_job(pins: [Int]) -> Job { Job(Bench(Puzzle(tube_of("5x4 0,1 R3 D2 L1 B U3 F"), pins))) }
 

@@ -63,6 +63,9 @@ pub fn Run.heading(self) -> Heading? {
 
 pub fn Run.reversed(self) -> Run { Run { from: @to, to: @from } }
 
+// A dip or a rise is painted black, like the rest of the back layer.
+pub fn Run.is_glowing(self) -> Bool { @from.layer == front and @to.layer == front }
+
 pub fn Run.covers(self, spot: Spot) -> Bool {
   is_between(spot.x, @from.x, @to.x)
     and is_between(spot.y, @from.y, @to.y)

@@ -17,6 +17,24 @@ pub fn Seat.color(self, x: F64, y: F64) -> TestColor {
   @tab.color_at(board(), pixel.x, pixel.y)
 }
 
+// Presses the key for each letter of a route. B and F both change layers.
+pub fn Seat.bend(self, letters: Str) {
+  for letter in letters.bytes {
+    @tab.press(match letter {
+      'L' => "left"
+      'R' => "right"
+      'U' => "up"
+      'D' => "down"
+      else => "d"
+    })
+  }
+}
+
+pub fn Seat.message(self) -> Text { @tab.texts(css(".message")).join("") }
+
+// The directions that are penciled in on the note.
+pub fn Seat.laid(self) -> Text { @tab.texts(css(".note .run small")).join(" ") }
+
 // The cells as they're painted, a row at a time: # glows, o is still open, and . is ruled out. It
 // looks in each cell's top right corner, where no tube reaches.
 pub fn Seat.cells(self) -> List<Text> {

@@ -1,14 +1,18 @@
 // The sign maker's note: the length of each run in order, with the pins between them.
+import ./words
+import ../rules/job { Job }
 import ../rules/puzzle { Puzzle }
 import ../rules/space
 
-pub view Note(puzzle: Puzzle) {
+pub view Note(job: Job, on.pick: Int) {
+  puzzle = job.bench.puzzle
+
   <section class="note" aria-label="The sign maker's note">
     <h2>"Straight runs, from A to Z"</h2>
     <ol>
       <Pin puzzle={puzzle} joint={0}/>
-      for index, length in puzzle.lengths key index {
-        <li><span class="run">"{length}"</span></li>
+      for index in 0..puzzle.lengths.size {
+        <li><Run job={job} index={index} on.click={on.pick(index)}/></li>
         <Pin puzzle={puzzle} joint={index + 1}/>
       }
     </ol>
@@ -21,6 +25,25 @@ pub view Note(puzzle: Puzzle) {
       }
     </p>
   </section>
+}
+
+// Once a run is laid, its direction is penciled in under its length.
+view Run(job: Job, index: Int, ...button) {
+  length = job.bench.puzzle.lengths[index]
+  laid = job.bench.run(index)
+  heading = laid?.heading()
+
+  <button
+    class="run"
+    class.laid={laid is not none}
+    class.painted={laid is some(run) and not run.is_glowing()}
+    aria-current={job.index() == index}
+    aria-label="Run {index + 1}, length {length}{heading.map(it => ", {it.name}") else ""}"
+    ...
+  >
+    "{length}"
+    if heading is some(way) { <small>{words.arrow(way)}</small> }
+  </button>
 }
 
 view Pin(puzzle: Puzzle, joint: Int) {

@@ -13,6 +13,7 @@ pub view Picture(scene: Scene, flickers: Bool = false, ...canvas) {
   var surface: HTMLCanvasElement? = none
   var size = (0, 0)
   var seconds_on = 0.0
+  live powers = strands.powers(@seconds_on)
   live is_sign = scene is :sign(_, _)
 
   fn attach(element: HTMLCanvasElement) {
@@ -36,15 +37,15 @@ pub view Picture(scene: Scene, flickers: Bool = false, ...canvas) {
   }
 
   task repaint {
-    restart on scene, @size, @seconds_on
+    restart on scene, @size, @powers
 
-    if @surface is some(element) { paint(element, scene, @seconds_on) }
+    if @surface is some(element) { paint(element, scene, @powers) }
   }
 
   <canvas ... on.mount={attach(element)}></canvas>
 }
 
-fn paint(canvas: HTMLCanvasElement, scene: Scene, seconds_on: F64) {
+fn paint(canvas: HTMLCanvasElement, scene: Scene, powers: [F64]) {
   (width, height) = (F64(canvas.client_width), F64(canvas.client_height))
   if width == 0.0 or height == 0.0 { return }
 
@@ -58,6 +59,6 @@ fn paint(canvas: HTMLCanvasElement, scene: Scene, seconds_on: F64) {
   match scene {
     :board(work) => board.paint(brush, work)
     :sign(tube, glows) =>
-      glass.sign(brush, strands.of(tube.runs.map(run => some(run))), glows, seconds_on)
+      glass.sign(brush, strands.of(tube.runs.map(run => some(run))), glows, powers)
   }
 }

@@ -24,7 +24,7 @@
 .pitch p { max-width: 29rem; color: var(--dim); font-size: 1.15rem; line-height: 1.55 }
 
 section > header { display: flex; align-items: baseline; justify-content: space-between; margin-bottom: 1rem }
-h2 { font-size: 1.6rem; font-style: italic; font-weight: 400 }
+h2 { font-size: 1.6rem; font-family: var(--font-heading); font-style: italic; font-weight: 400 }
 
 .orders {
   display: grid;

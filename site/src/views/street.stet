@@ -42,10 +42,7 @@ pub view Street() {
 view Card(order: Order) {
   <a class="order" href="?order={order.id}">
     <div class="thumbnail">
-      <Picture
-        scene={:board(Board { ..Board.of_bench(Bench(order.puzzle)), wanted: none })}
-        aria-hidden="true"
-      />
+      <Picture scene={:board(Board.of_bench(Bench(order.puzzle)))} aria-hidden="true"/>
     </div>
     <strong>{order.customer}</strong>
     <small>"{order.puzzle.lengths.size} runs"</small>

@@ -1,5 +1,5 @@
 import test_tabs { css, open_tab, wait }
-import ./helpers { Seat }
+import ./helpers { Seat, board }
 import ../rules/catalog
 
 with test_tabs
@@ -21,4 +21,73 @@ test "the note lists the runs in order, with the pins between them" {
 test "every cell starts open" {
   seat = open_order("bistro")
   expect seat.cells() == List.filled(5, "ooooooo")
+}
+
+test "bending the snail with the keys lights it, and leads on to the next order" {
+  seat = open_order("bistro")
+  seat.bend("DRULDRU")
+  expect not seat.tab.is_visible("The Snail")
+  seat.bend("L")
+  expect seat.tab.is_visible("The Snail")
+
+  // The tube is dark at first, and then amber. There's none at 1,1.
+  expect seat.color(3.0, 4.0).r < 150
+  wait(3s)
+  expect seat.color(3.0, 4.0).r > 240 and seat.color(1.0, 1.0).r < 150
+  expect seat.color(3.0, 4.2).r > seat.color(3.0, 4.2).b + 50
+
+  seat.tab.press("backspace")
+  expect seat.tab.is_visible("The Snail")
+  seat.tab.click("Next order")
+  expect seat.tab.texts(css("h1")) == ["Nine Lives Books"] and seat.laid() == ""
+}
+
+test "the board, the note and the counts follow the tube, and leave out its back layer" {
+  seat = open_order("locksmith")
+  seat.bend("DLUR")
+  seat.tab.click("Next end")
+  seat.bend("DBR")
+  expect seat.laid() == "↓ ← ↑ → ← rise ↑"
+  expect seat.cells() == ["###.....", "#.oooooo", "#.#oo#oo", "###oo#oo"]
+  expect seat.tab.name_of(board())
+    == "The board. Rows: 3 of 3, 1 of 7, 3 of 4, 4 of 5. "
+      + "Columns: 4 of 4, 2 of 2, 3 of 4, 0 of 1, 0 of 1, 2 of 3, 0 of 1, 0 of 3."
+  expect seat.message()
+    == "Run 8 is 1 long. Bend it from row 4, column 8, on the back layer, toward A."
+}
+
+test "a bend that breaks a rule is explained, and lays nothing" {
+  seat = open_order("bistro")
+  seat.bend("U")
+  expect seat.message() == "That would run off the board."
+  seat.bend("B")
+  expect seat.message() == "Only a run of 1 can change layers." and seat.tab.is_disabled("Dip")
+  seat.bend("DRULDRD")
+  expect seat.message() == "The tube is already there, on that layer."
+  seat.bend("R")
+  expect seat.message() == "Every bend is a right angle, so the tube has to turn."
+  expect seat.laid() == "↓ → ↑ ← ↓ →"
+}
+
+test "a count is ringed in green when it's met, and turns red when it's passed" {
+  seat = open_order("locksmith")
+  seat.bend("DR")
+  expect seat.color(4.32, -1.0).g > 80 and seat.color(5.32, -1.0).g < 40
+  expect seat.color(4.25, -1.0).r < 40
+  seat.bend("U")
+  expect seat.color(4.25, -1.0).r > 200
+}
+
+test "a run from the middle can be placed with the keys, and a dead end is pointed out" {
+  seat = open_order("bistro")
+  seat.tab.click("Run 2, length 6")
+  seat.tab.press("enter")
+  expect seat.message() == "Run 2 has nowhere to go from here. Take back a run."
+  seat.tab.click("Run 2, length 6")
+  seat.bend("LLLDD")
+  seat.tab.press("enter")
+  seat.bend("RULDRUL")
+  seat.tab.click("Run 1, length 3")
+  seat.bend("D")
+  expect seat.tab.is_visible("The Snail")
 }

@@ -1,0 +1,52 @@
+// The marks that show what the player is doing: the flame, and the ways that it could go.
+import browser
+import ./brush { Brush }
+import ./frame { Point, point_of }
+import ./grip { Grip }
+import ../rules/space { Heading, Run, Spot }
+
+const flame = "#ffb347"
+const ember = "rgb(255 140 40 / 0.9)"
+
+pub fn options(brush: Brush, grip: Grip) {
+  for heading in grip.open {
+    handle = grip.handle(heading)
+    brush.pen.set_line_dash([0.01, 0.17])
+    brush.line([point_of(grip.at), handle], 0.075, flame)
+    brush.pen.set_line_dash(List<F64>())
+    brush.disc(handle, 0.21, "#1b1208")
+    brush.ring(handle, 0.21, 0.035, flame)
+    arrow(brush, handle, heading)
+  }
+}
+
+fn arrow(brush: Brush, center: Point, heading: Heading) {
+  ahead = center.toward(center.plus(point_of(Spot { x: 0, y: 0 }.moved(heading, 1))), 0.11)
+  (dx, dy) = (ahead.x - center.x, ahead.y - center.y)
+  brush.line([Point { x: center.x - dx, y: center.y - dy }, ahead], 0.04, flame)
+  for side in [-0.8, 0.8] {
+    brush.line([Point { x: center.x + dy * side, y: center.y - dx * side }, ahead], 0.04, flame)
+  }
+}
+
+pub fn heat(brush: Brush, at: Spot) {
+  center = point_of(at)
+  brush.haze([center, center.plus(Point { x: 0.01, y: 0.0 })], 0.85, 0.35, ember)
+  brush.disc(center, 0.18, flame)
+  brush.disc(center, 0.11, "#fff7e0")
+}
+
+// A loose end that isn't in hand.
+pub fn loose_end(brush: Brush, at: Spot) { brush.ring(point_of(at), 0.2, 0.05, flame) }
+
+pub fn held(brush: Brush, run: Run) {
+  brush.line([point_of(run.from), point_of(run.to)], 0.46, ember)
+}
+
+// Where a run from the middle will start.
+pub fn cursor(brush: Brush, at: Spot) {
+  brush.pen.set_line_dash([0.1, 0.12])
+  brush.ring(point_of(at), 0.32, 0.05, flame)
+  brush.pen.set_line_dash(List<F64>())
+  brush.disc(point_of(at), 0.12, if at.layer == space.front { flame } else { "#050507" })
+}

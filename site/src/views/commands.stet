@@ -1,0 +1,17 @@
+// What the keys and the buttons can do at a board.
+import widgets/shortcuts { Command }
+import ../rules/space { Heading }
+
+pub type Action = go(Heading) | change_layer | take_back | next_end
+
+pub const bending: List<Command<Action>> = [
+  Command { id: :go(:left), label: "Bend left", keys: "left" },
+  Command { id: :go(:right), label: "Bend right", keys: "right" },
+  Command { id: :go(:up), label: "Bend up", keys: "up" },
+  Command { id: :go(:down), label: "Bend down", keys: "down" },
+  Command { id: :change_layer, label: "Dip or rise", keys: "d" },
+  Command { id: :take_back, label: "Take back a run", keys: "backspace" },
+]
+
+pub const solving: List<Command<Action>> =
+  bending + [Command { id: :next_end, label: "Go to the next loose end", keys: "n" }]

@@ -1,0 +1,59 @@
+// The sentences that tell the player what's going on. They also stand in for the picture, for
+// someone who can't see it.
+import ../rules/bench { Bench }
+import ../rules/job { Job }
+import ../rules/space { Heading, Spot }
+import ../rules/tube { Refusal }
+
+pub table refusal(reason: Refusal) -> Str {
+  :off_the_grid        => "That would run off the board."
+  :wrong_length        => "Only a run of 1 can change layers."
+  :not_square          => "Every bend is a right angle, so the tube has to turn."
+  :occupied            => "The tube is already there, on that layer."
+  :misses_its_neighbor => "That wouldn't meet the next piece of tube."
+  :misses_its_pin      => "This run has to end on its pin."
+  :blocks_a_pin        => "A pin for another part of the tube is in the way."
+}
+
+pub table arrow(heading: Heading) -> Str {
+  :left  => "←"
+  :right => "→"
+  :up    => "↑"
+  :down  => "↓"
+  :dip   => "dip"
+  :rise  => "rise"
+}
+
+pub fn place(spot: Spot) -> Text {
+  layer = if spot.layer == space.back { ", on the back layer" } else { "" }
+  "row {spot.y + 1}, column {spot.x + 1}{layer}"
+}
+
+pub fn status(job: Job) -> Text {
+  run = "Run {job.index() + 1}"
+  if job.bench.is_whole() {
+    return "The tube is whole, but the counts don't match. Pick a run to take it back."
+  }
+
+  match job.hand {
+    :holding(_) => "{run} is in place. Take it back, or pick a loose end."
+    :placing(_, at) => "{run} can start in any cell. Pick one, or press Enter for {place(at)}."
+    :bending(tip) => {
+      if job.open_headings().is_empty() {
+        return "{run} has nowhere to go from here. Take back a run."
+      }
+
+      toward = if tip.is_forward { "Z" } else { "A" }
+      "{run} is {job.bench.puzzle.lengths[tip.index]} long. Bend it from {place(tip.at)}, toward {toward}."
+    }
+  }
+}
+
+pub fn counts(bench: Bench) -> Text {
+  (now, wanted) = (bench.counts(), bench.puzzle.counts)
+  "Rows: {progress(now.rows, wanted.rows)}. Columns: {progress(now.columns, wanted.columns)}."
+}
+
+fn progress(now: [Int], wanted: [Int]) -> Text {
+  List.filled_by(now.size, line => "{now[line]} of {wanted[line]}").join(", ")
+}
