@@ -37,7 +37,7 @@ canvas { display: block; width: 100%; height: 100% }
 .tools { display: grid; grid-template-columns: repeat(3, 1fr); gap: 0.4rem }
 .tools button { gap: 0.3rem; padding-inline: 0.3rem; font-size: 0.9rem; white-space: nowrap }
 .message { min-height: 3em; line-height: 1.4 }
-.message.complaint { color: var(--flame) }
+.message.remark { color: var(--flame) }
 
 @media (max-width: 44rem) {
   .message { font-size: 0.9rem }

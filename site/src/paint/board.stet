@@ -20,6 +20,7 @@ pub fn paint(brush: Brush, board: Board) {
   for at in board.loose_ends { torch.loose_end(brush, at) }
   if board.grip is some(grip) {
     torch.options(brush, grip)
+    if board.pulled_to is some(end) { torch.soft_glass(brush, grip.at, end) }
     torch.heat(brush, grip.at)
   }
 

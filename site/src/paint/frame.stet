@@ -23,8 +23,11 @@ pub fn point_of(spot: Spot) -> Point {
 
 // The spot on a layer whose cell has this point in it.
 pub fn Point.spot(self, layer: Int) -> Spot {
-  Spot { x: @x.round().to_int_clamped(-99, 99), y: @y.round().to_int_clamped(-99, 99), layer }
+  offset = back_offset * F64(layer)
+  Spot { x: nearest_line(@x - offset), y: nearest_line(@y - offset), layer }
 }
+
+fn nearest_line(position: F64) -> Int { position.round().to_int_clamped(-99, 99) }
 
 // The counts go above the grid and to its left, so those sides need more room.
 const margin_before = 1.0

@@ -1,7 +1,9 @@
 // All that a canvas shows, as a plain value, so that it's painted again only when that changes.
-import ./grip { Grip }
+import ./frame { Point }
+import ../input/dragging { Bendable }
+import ../input/grip { Grip }
+import ../input/session { Session }
 import ../rules/bench { Bench }
-import ../rules/job { Job }
 import ../rules/order { Glows }
 import ../rules/space { Grid, Run, Spot }
 import ../rules/tube { Counts, Tube }
@@ -25,6 +27,7 @@ pub data Board {
   wanted: Counts? = none,
   loose_ends: List<Spot> = [],
   grip: Grip? = none,
+  pulled_to: Point? = none,
   held: Run? = none,
   cursor: Spot? = none,
 }
@@ -40,12 +43,14 @@ pub fn Board.of_bench(bench: Bench) -> Board {
   Board { grid: bench.puzzle.grid, runs: bench.runs, pins }
 }
 
-pub fn Board.of_job(job: Job) -> Board {
+pub fn Board.of_session(session: Session) -> Board {
+  job = session.job
   Board {
     ..Board.of_bench(job.bench),
     wanted: job.bench.puzzle.counts,
     loose_ends: job.tips().map(tip => tip.at),
-    grip: Grip.of_job(job),
+    grip: job.grip(),
+    pulled_to: session.pulled_to(),
     held: if job.hand is :holding(index) { job.bench.run(index) } else { none },
     cursor: if job.hand is :placing(_, at) { at } else { none },
   }

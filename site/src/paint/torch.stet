@@ -2,7 +2,7 @@
 import browser
 import ./brush { Brush }
 import ./frame { Point, point_of }
-import ./grip { Grip }
+import ../input/grip { Grip }
 import ../rules/space { Heading, Run, Spot }
 
 const flame = "#ffb347"
@@ -27,6 +27,11 @@ fn arrow(brush: Brush, center: Point, heading: Heading) {
   for side in [-0.8, 0.8] {
     brush.line([Point { x: center.x + dy * side, y: center.y - dx * side }, ahead], 0.04, flame)
   }
+}
+
+pub fn soft_glass(brush: Brush, from: Spot, to: Point) {
+  brush.line([point_of(from), to], 0.25, ember)
+  brush.line([point_of(from), to], 0.12, "#ffe2b0")
 }
 
 pub fn heat(brush: Brush, at: Spot) {

@@ -7,7 +7,7 @@ pub data Seat { tab: BrowserTab, grid: Grid }
 
 pub fn board() -> Text { css(".stage canvas") }
 
-fn Seat.pixel(self, x: F64, y: F64) -> Point {
+pub fn Seat.pixel(self, x: F64, y: F64) -> Point {
   box = @tab.bounding_box(board())
   Frame(@grid, box.width, box.height).to_pixels(Point { x, y })
 }
@@ -15,6 +15,17 @@ fn Seat.pixel(self, x: F64, y: F64) -> Point {
 pub fn Seat.color(self, x: F64, y: F64) -> TestColor {
   pixel = @pixel(x, y)
   @tab.color_at(board(), pixel.x, pixel.y)
+}
+
+// Presses on the first cell, drags through the others, and lets go.
+pub fn Seat.drag(self, cells: [(Int, Int)]) {
+  for step, (x, y) in cells {
+    pixel = @pixel(F64(x), F64(y))
+    @tab.point_at(board(), pixel.x, pixel.y)
+    if step == 0 { @tab.pointer_down() }
+  }
+
+  @tab.pointer_up()
 }
 
 // Presses the key for each letter of a route. B and F both change layers.

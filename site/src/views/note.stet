@@ -1,5 +1,5 @@
 // The sign maker's note: the length of each run in order, with the pins between them.
-import ./words
+import ../input/words
 import ../rules/job { Job }
 import ../rules/puzzle { Puzzle }
 import ../rules/space

@@ -25,7 +25,7 @@ h1 {
 }
 
 .stage { position: relative }
-.stage :global(canvas) { position: absolute; inset: 0; outline: none }
+.stage :global(canvas) { position: absolute; inset: 0; outline: none; cursor: pointer; touch-action: none }
 
 /* The flame already shows where the keys will act, so the focus needs only a thin line. */
 .stage:has(:global(:focus-visible)) { outline: 1px solid var(--dim); outline-offset: -1px; z-index: 1 }

@@ -1,49 +1,27 @@
 // The screen where an order is solved.
 import icons { Icon }
 import widgets/shortcuts
-import ./commands { Action }
+import ../input/commands { Action }
 import ./note { Note }
-import ./picture { Picture }
+import ./stage { Stage }
 import ./room { Room }
-import ./words
-import ../paint/scene { Board, Scene }
+import ../input/session { Session }
+import ../input/words
+import ../paint/scene { Board }
 import ../rules/bench { Bench }
 import ../rules/catalog
 import ../rules/job { Job }
 import ../rules/order { Order }
-import ../rules/space { Heading }
 
 pub view Workbench(order: Order) {
-  var job = Job(Bench(order.puzzle))
-  var complaint = ""
+  var session = Session(Bench(order.puzzle))
   var keys = shortcuts.Listener()
+  live job = @session.job
   live is_lit = @job.bench.is_lit()
-  live scene: Scene = if @is_lit {
-    :sign(order.answer, order.glows)
-  } else {
-    :board(Board.of_job(@job))
-  }
-
-  fn go(heading: Heading) {
-    @job.aim(heading)
-    @job.bend(heading) catch reason { @complaint = words.refusal(reason) }
-  }
 
   fn run(action: Action) {
-    if @is_lit { return }
-    @complaint = ""
-    match action {
-      :go(heading) => go(heading)
-      :change_layer => if @job.spot() is some(spot) { go(spot.through()) }
-      :take_back => @job.take_back()
-      :next_end => @job.next_tip()
-    }
-  }
-
-  fn pick(index: Int) {
-    @complaint = ""
-    @job.pick(index)
-    Window.focus("board")
+    @session.apply(action)
+    if action is :pick(_) { Window.focus("board") }
   }
 
   <Room
@@ -52,25 +30,27 @@ pub view Workbench(order: Order) {
   >
     view buttons() {}
     view board() {
-      <Picture
-        id="board"
-        scene={@scene}
-        flickers={true}
-        tabindex="0"
-        role="img"
-        aria-label={
+      <Stage
+        scene={
+          if @is_lit {
+            :sign(order.answer, order.glows)
+          } else {
+            :board(Board.of_session(@session))
+          }
+        }
+        label={
           if @is_lit { "{order.title}, in neon" } else { "The board. {words.counts(@job.bench)}" }
         }
-        on.keydown.enter={if @job.hand is :placing(_, at) { @job.set_down(at) }}
+        on.run={run(value)}
       />
     }
     if @is_lit {
       <Finished order={order}/>
     } else {
-      <Note job={@job} on.pick={pick(value)}/>
+      <Note job={@job} on.pick={run(:pick(value))}/>
       <Tools job={@job} on.run={run(value)}/>
-      <p class="message" class.complaint={@complaint != ""} role="status">
-        {if @complaint != "" { @complaint } else { words.status(@job) }}
+      <p class="message" class.remark={@session.remark is not none} role="status">
+        {@session.remark else words.status(@job)}
       </p>
       <p class="advice">{order.advice}</p>
     }

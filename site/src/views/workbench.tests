@@ -91,3 +91,31 @@ test "a run from the middle can be placed with the keys, and a dead end is point
   seat.bend("D")
   expect seat.tab.is_visible("The Snail")
 }
+
+test "the snail can be dragged from both ends" {
+  seat = open_order("bistro")
+  seat.drag([(4, 1), (6, 1)])
+  expect seat.laid() == ""
+  seat.drag([(3, 1), (5, 1), (5, 3), (2, 3)])
+  expect seat.laid() == "→ ↑ ←"
+  seat.drag([(0, 1), (0, 4), (6, 4), (6, 0), (2, 0), (2, 3)])
+  expect seat.tab.is_visible("The Snail")
+}
+
+test "on a phone, a second finger is ignored, and an interrupted touch lays nothing" {
+  seat = open_order("bistro")
+  tab = seat.tab
+  tab.resize(390, 760)
+  (start, partway, corner) = (seat.pixel(0.0, 1.0), seat.pixel(0.0, 3.0), seat.pixel(6.0, 4.0))
+  tab.finger_down(board(), start.x, start.y)
+  tab.finger_move(board(), partway.x, partway.y)
+  tab.finger_down(board(), corner.x, corner.y, finger: 2)
+  tab.finger_up(finger: 2)
+  tab.cancel_touch()
+  expect seat.laid() == ""
+
+  tab.finger_down(board(), start.x, start.y)
+  tab.finger_move(board(), partway.x, partway.y)
+  tab.finger_up()
+  expect seat.laid() == "↓" and not tab.overflows_horizontally(css("html"))
+}

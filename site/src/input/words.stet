@@ -15,6 +15,9 @@ pub table refusal(reason: Refusal) -> Str {
   :blocks_a_pin        => "A pin for another part of the tube is in the way."
 }
 
+pub const nothing_there =
+  "Start from a loose end, or pick a run on the note to start in the middle."
+
 pub table arrow(heading: Heading) -> Str {
   :left  => "←"
   :right => "→"

@@ -1,8 +1,18 @@
-// What the keys and the buttons can do at a board.
+// What a person can do at a board, and the keys that do it.
 import widgets/shortcuts { Command }
+import ../paint/frame { Point }
 import ../rules/space { Heading }
 
-pub type Action = go(Heading) | change_layer | take_back | next_end
+pub type Action =
+  | go(Heading)
+  | change_layer
+  | take_back
+  | next_end
+  | pick(index: Int)
+  | set_down
+  | press(Point)
+  | drag(Point)
+  | release(Point?)  // There's no point if the browser or the system took the pointer away.
 
 pub const bending: List<Command<Action>> = [
   Command { id: :go(:left), label: "Bend left", keys: "left" },

@@ -1,0 +1,101 @@
+import ../rules/helpers { tube_of }
+import ../rules/job { Tip }
+import ../rules/puzzle { Puzzle }
+import ../rules/space { Spot }
+
+// A is at 0,1 and Z is at 2,0. The tube passes behind itself at 2,1.
+fn sit_down(pins: [Int] = []) -> Session {
+  Session(Bench(Puzzle(tube_of("5x4 0,1 R3 D2 L1 B U3 F"), pins)))
+}
+
+fn Session.hold(edit self, path: [(F64, F64)]) {
+  for step, (x, y) in path {
+    @apply(if step == 0 { :press(Point { x, y }) } else { :drag(Point { x, y }) })
+  }
+}
+
+fn Session.stroke(edit self, path: [(F64, F64)]) {
+  @hold(path)
+  (x, y) = path[path.size - 1]
+  @apply(:release(Point { x, y }))
+}
+
+fn Session.tap(edit self, x: F64, y: F64) { @stroke([(x, y)]) }
+
+fn Session.letters(self) -> Text {
+  @job.bench.runs.map(run => run?.heading()?.letter else "-").join("")
+}
+
+test "a drag lays each run that it reaches, and takes them back as it retreats" {
+  var session = sit_down()
+  session.hold([(0.0, 1.0), (2.5, 1.1)])
+  expect session.letters() == "------" and session.pulled_to() == Point { x: 2.5, y: 1.0 }
+  session.apply(:drag(Point { x: 3.0, y: 2.9 }))
+  expect session.letters() == "RD----"
+  session.apply(:drag(Point { x: 3.0, y: 1.3 }))
+  expect session.letters() == "R-----"
+  session.apply(:drag(Point { x: 0.2, y: 1.0 }))
+  expect session.letters() == "------"
+}
+
+test "letting go finishes a run that's half out, but an interrupted drag doesn't" {
+  var session = sit_down()
+  session.stroke([(0.0, 1.0), (1.4, 1.0)])
+  session.hold([(0.0, 1.0), (1.6, 1.0)])
+  session.apply(:release(none))
+  session.apply(:drag(Point { x: 3.0, y: 1.0 }))
+  expect session.letters() == "------" and session.pulled_to() is none
+  session.stroke([(0.0, 1.0), (1.6, 1.0)])
+  expect session.letters() == "R-----"
+}
+
+test "a drag the wrong way is explained when it's let go" {
+  var session = sit_down()
+  session.stroke([(0.0, 1.0), (0.0, 3.0)])
+  expect session.remark == "That would run off the board." and session.letters() == "------"
+}
+
+test "a key ends the drag that it interrupts" {
+  var session = sit_down()
+  session.hold([(0.0, 1.0)])
+  session.apply(:go(:right))
+  session.apply(:drag(Point { x: 0.1, y: 1.0 }))
+  expect session.letters() == "R-----"
+}
+
+test "taps on the dotted lines and the corner handles can bend a whole sign" {
+  var session = sit_down()
+  for (x, y) in [(1.0, 1.0), (3.0, 3.0), (2.0, 3.0), (2.54, 3.54), (2.2, 2.2), (1.64, -0.36)] {
+    session.tap(x, y)
+  }
+
+  expect session.letters() == "RDLBUF" and session.job.bench.is_lit()
+}
+
+test "a tap takes up another end, and a second tap on a pin turns round" {
+  var session = sit_down(pins: [2])
+  session.tap(3.0, 3.0)
+  expect session.job.tip() == Tip { index: 1, at: Spot { x: 3, y: 3 }, is_forward: false }
+  session.tap(3.0, 3.0)
+  expect session.job.tip() == Tip { index: 2, at: Spot { x: 3, y: 3 }, is_forward: true }
+  session.stroke([(3.0, 3.0), (2.4, 3.0), (3.0, 3.0)])
+  expect session.job.index() == 2
+}
+
+test "a run from the middle starts where it's pressed, and can be moved until it's laid" {
+  var session = sit_down()
+  session.apply(:pick(1))
+  session.tap(4.0, 0.0)
+  session.stroke([(3.0, 1.0), (3.0, 3.0)])
+  expect session.letters() == "-D----" and session.job.bench.joint(1) == Spot { x: 3, y: 1 }
+}
+
+test "a tap picks a run that's laid, and a tap on nothing says what to do" {
+  var session = sit_down()
+  session.stroke([(0.0, 1.0), (3.0, 1.0), (3.0, 3.0)])
+  session.tap(1.0, 1.1)
+  session.apply(:take_back)
+  expect session.letters() == "-D----"
+  session.tap(0.0, 3.0)
+  expect session.remark == words.nothing_there
+}
