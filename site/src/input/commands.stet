@@ -8,6 +8,10 @@ pub type Action =
   | change_layer
   | take_back
   | next_end
+  | undo
+  | redo
+  | hint
+  | start_over
   | pick(index: Int)
   | set_down
   | press(Point)
@@ -21,7 +25,11 @@ pub const bending: List<Command<Action>> = [
   Command { id: :go(:down), label: "Bend down", keys: "down" },
   Command { id: :change_layer, label: "Dip or rise", keys: "d" },
   Command { id: :take_back, label: "Take back a run", keys: "backspace" },
+  Command { id: :undo, label: "Undo", keys: "mod+z" },
+  Command { id: :redo, label: "Redo", keys: "mod+shift+z" },
 ]
 
-pub const solving: List<Command<Action>> =
-  bending + [Command { id: :next_end, label: "Go to the next loose end", keys: "n" }]
+pub const solving: List<Command<Action>> = bending + [
+  Command { id: :next_end, label: "Go to the next loose end", keys: "n" },
+  Command { id: :hint, label: "Take a hint", keys: "h" },
+]

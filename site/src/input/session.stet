@@ -1,4 +1,5 @@
 // One sitting at a puzzle. Every key, button and touch arrives here as an Action.
+import extra/undo { History }
 import ./commands { Action }
 import ./dragging { Bendable }
 import ./press
@@ -7,6 +8,7 @@ import ../paint/frame { Point }
 import ../rules/bench { Bench }
 import ../rules/job { Job }
 import ../rules/space { Heading }
+import ../rules/tube { Tube }
 
 // `is_second_tap` holds while the pointer has only come down on the end that was already in hand.
 data Drag { pointer: Point, is_second_tap: Bool }
@@ -16,16 +18,31 @@ pub type Session {
 
   // A remark on the last action, which is shown in place of the usual status.
   pub readonly remark: Text? = none,
+  pub readonly hints: Int = 0,
+  pub readonly history: History<Job> = History(),
+  answer: Tube,
   drag: Drag? = none,
 }
 
-pub fn Session.new(bench: Bench) -> Session { Session { job: Job(bench) } }
+pub fn Session.new(bench: Bench, answer: Tube, hints: Int = 0) -> Session {
+  Session { job: Job(bench), answer, hints }
+}
 
 pub fn Session.pulled_to(self) -> Point? { (try @job.grip()).pulled_to(try @drag?.pointer) }
 
 pub fn Session.apply(edit self, action: Action) {
-  if @job.bench.is_lit() { return }
+  if @job.bench.is_lit() {
+    if action == :start_over { self = Session(Bench(@job.bench.puzzle), @answer) }
+    return
+  }
 
+  // Only a change to the tube is a step to undo. A move of the hand isn't.
+  before = @job
+  @perform(action)
+  if @job.bench != before.bench and action is not (:undo | :redo) { @history.record(before) }
+}
+
+fn Session.perform(edit self, action: Action) {
   // Any action but a move ends a drag, so a key that's pressed midway isn't undone by the pointer.
   drag = @drag.take()
   if action is not (:drag(_) | :release(_)) { @remark = none }
@@ -34,6 +51,10 @@ pub fn Session.apply(edit self, action: Action) {
     :change_layer => if @job.spot() is some(spot) { @go(spot.through()) }
     :take_back => @job.take_back()
     :next_end => @job.next_tip()
+    :undo => @history.undo(edit @job)
+    :redo => @history.redo(edit @job)
+    :hint => @hint()
+    :start_over => @job = Job(Bench(@job.bench.puzzle))
     :pick(index) => @job.pick(index)
     :set_down => if @job.hand is :placing(_, at) { @job.set_down(at) }
     :press(pointer) => @press(pointer)
@@ -45,6 +66,12 @@ pub fn Session.apply(edit self, action: Action) {
 fn Session.go(edit self, heading: Heading) {
   @job.aim(heading)
   @remark = @job.try_bend(heading).map(reason => words.refusal(reason))
+}
+
+fn Session.hint(edit self) {
+  help = @job.hint(@answer) else return
+  @hints += 1
+  @remark = words.help(help)
 }
 
 fn Session.press(edit self, pointer: Point) {

@@ -5,7 +5,8 @@ import ../rules/space { Spot }
 
 // A is at 0,1 and Z is at 2,0. The tube passes behind itself at 2,1.
 fn sit_down(pins: [Int] = []) -> Session {
-  Session(Bench(Puzzle(tube_of("5x4 0,1 R3 D2 L1 B U3 F"), pins)))
+  answer = tube_of("5x4 0,1 R3 D2 L1 B U3 F")
+  Session(Bench(Puzzle(answer, pins)), answer)
 }
 
 fn Session.hold(edit self, path: [(F64, F64)]) {
@@ -98,4 +99,32 @@ test "a tap picks a run that's laid, and a tap on nothing says what to do" {
   expect session.letters() == "-D----"
   session.tap(0.0, 3.0)
   expect session.remark == words.nothing_there
+}
+
+test "undo steps over moves of the hand, and can bring back a tube that was cleared" {
+  var session = sit_down()
+  for action in [Action.go(:right), :go(:down), :next_end, :go(:up), :undo] {
+    session.apply(action)
+  }
+
+  expect session.letters() == "R-----" and session.job.index() == 1
+  for action in [Action.redo, :start_over] { session.apply(action) }
+  expect session.letters() == "------"
+  session.apply(:undo)
+  expect session.letters() == "RD----"
+}
+
+test "no string of actions panics, or changes a sign once it's lit" (actions: List<Action>) {
+  var session = sit_down(pins: [2])
+  for action in actions {
+    // The note has a button only for each of its runs.
+    session.apply(if action is :pick(index) { :pick(index.floor_mod(6)) } else { action })
+  }
+
+  while not session.job.bench.is_lit() { session.apply(:hint) }
+  for action in actions {
+    if action != :start_over { session.apply(action) }
+  }
+
+  expect session.letters() == "RDLBUF"
 }

@@ -1,7 +1,7 @@
 // The sentences that tell the player what's going on. They also stand in for the picture, for
 // someone who can't see it.
 import ../rules/bench { Bench }
-import ../rules/job { Job }
+import ../rules/job { Help, Job }
 import ../rules/space { Heading, Spot }
 import ../rules/tube { Refusal }
 
@@ -30,6 +30,17 @@ pub table arrow(heading: Heading) -> Str {
 pub fn place(spot: Spot) -> Text {
   layer = if spot.layer == space.back { ", on the back layer" } else { "" }
   "row {spot.y + 1}, column {spot.x + 1}{layer}"
+}
+
+pub fn help(given: Help) -> Text {
+  match given {
+    :lifted(count) => "The hint took back {count.with_noun("run", "runs")} that didn't belong."
+    :laid(index) => "Nothing was out of place, so the hint laid run {index + 1}."
+  }
+}
+
+pub fn hints(count: Int) -> Text {
+  if count == 0 { "no hints" } else { count.with_noun("hint", "hints") }
 }
 
 pub fn status(job: Job) -> Text {

@@ -1,5 +1,6 @@
 // The layout of a screen where glass is bent: a bar, a board, and a column beside it.
 import icons { Icon }
+import widgets/tooltips
 
 pub view Room(heading: Str, buttons: view(), board: view(), children: view(), ...main) {
   <title>"{heading} · Bending the Glass Flamingo"</title>
@@ -13,5 +14,10 @@ pub view Room(heading: Str, buttons: view(), board: view(), children: view(), ..
     </header>
     <div class="stage">board()</div>
     <div class="desk">children()</div>
+    <tooltips.Tooltips/>
   </main>
+}
+
+pub view BarButton(label: Str, icon: icons.Drawing, ...button) {
+  <button class="ghost icon" aria-label={label} data-tip={label} ...><Icon name={icon}/></button>
 }

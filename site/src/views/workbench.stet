@@ -1,20 +1,20 @@
 // The screen where an order is solved.
-import icons { Icon }
+import icons
 import widgets/shortcuts
 import ../input/commands { Action }
 import ./note { Note }
 import ./stage { Stage }
-import ./room { Room }
+import ./tools { Tools }
+import ./room { BarButton, Room }
 import ../input/session { Session }
 import ../input/words
 import ../paint/scene { Board }
 import ../rules/bench { Bench }
 import ../rules/catalog
-import ../rules/job { Job }
 import ../rules/order { Order }
 
 pub view Workbench(order: Order) {
-  var session = Session(Bench(order.puzzle))
+  var session = Session(Bench(order.puzzle), order.answer)
   var keys = shortcuts.Listener()
   live job = @session.job
   live is_lit = @job.bench.is_lit()
@@ -28,7 +28,14 @@ pub view Workbench(order: Order) {
     heading={order.customer}
     on.keydown={if @keys.press(event, commands.solving) is some(action) { run(action) }}
   >
-    view buttons() {}
+    view buttons() {
+      <BarButton
+        label="Start over"
+        icon={icons.rotate_ccw}
+        disabled={@job.bench.laid().is_empty()}
+        on.click={run(:start_over)}
+      />
+    }
     view board() {
       <Stage
         scene={
@@ -45,10 +52,10 @@ pub view Workbench(order: Order) {
       />
     }
     if @is_lit {
-      <Finished order={order}/>
+      <Finished order={order} hints={@session.hints} on.again={run(:start_over)}/>
     } else {
       <Note job={@job} on.pick={run(:pick(value))}/>
-      <Tools job={@job} on.run={run(value)}/>
+      <Tools session={@session} on.run={run(value)}/>
       <p class="message" class.remark={@session.remark is not none} role="status">
         {@session.remark else words.status(@job)}
       </p>
@@ -57,37 +64,16 @@ pub view Workbench(order: Order) {
   </Room>
 }
 
-view Tools(job: Job, on.run: Action) {
-  live through = job.spot()?.through()
-  live can_change_layer =
-    job.hand is :placing(_, _) or job.open_headings().any(it => it == @through)
-
-  <div class="tools">
-    <button disabled={not @can_change_layer} on.click={on.run(:change_layer)}>
-      if @through == :rise {
-        <Icon name={icons.arrow_up_left}/>"Rise"
-      } else {
-        <Icon name={icons.arrow_down_right}/>"Dip"
-      }
-    </button>
-    <button disabled={job.run_behind() is none} on.click={on.run(:take_back)}>
-      <Icon name={icons.delete}/>"Take back"
-    </button>
-    <button disabled={job.tips().is_empty()} on.click={on.run(:next_end)}>
-      <Icon name={icons.flame}/>"Next end"
-    </button>
-  </div>
-}
-
-view Finished(order: Order) {
+view Finished(order: Order, hints: Int, on.again) {
   <section class="finished" role="status">
     <p>"It's lit!"</p>
     <h2 class="neon">{order.title}</h2>
-    <p>"{order.puzzle.lengths.size} runs of one glass tube, for {order.customer}."</p>
+    <p>"{order.puzzle.lengths.size} runs of one glass tube, bent with {words.hints(hints)}."</p>
     if catalog.after(order.id) is some(next) {
       <a class="button primary" href="?order={next.id}" autofocus>"Next order"</a>
     } else {
       <a class="button primary" href="?" autofocus>"Back to the street"</a>
     }
+    <button class="ghost" on.click={on.again()}>"Bend it again"</button>
   </section>
 }

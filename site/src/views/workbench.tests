@@ -119,3 +119,33 @@ test "on a phone, a second finger is ignored, and an interrupted touch lays noth
   tab.finger_up()
   expect seat.laid() == "↓" and not tab.overflows_horizontally(css("html"))
 }
+
+test "a hint takes back what's wrong before it lays anything, and is counted" {
+  seat = open_order("locksmith")
+  seat.bend("DRU")
+  seat.tab.click("Hint")
+  expect seat.laid() == "↓" and seat.message() == "The hint took back 2 runs that didn't belong."
+  seat.tab.click("Hint")
+  expect seat.laid() == "↓ ←"
+  expect seat.message() == "Nothing was out of place, so the hint laid run 2."
+  seat.bend("URDRDBLFU")
+  expect seat.tab.is_visible("11 runs of one glass tube, bent with 2 hints.")
+
+  seat.tab.click("Bend it again")
+  expect seat.laid() == "" and seat.tab.is_disabled("Undo")
+  seat.bend("DLURDRDBLFU")
+  expect seat.tab.is_visible("11 runs of one glass tube, bent with no hints.")
+}
+
+test "starting over can be undone" {
+  seat = open_order("bistro")
+  expect seat.tab.is_disabled("Start over") and seat.tab.is_disabled("Undo")
+  seat.bend("DRU")
+  seat.tab.click("Start over")
+  expect seat.laid() == ""
+  seat.tab.press("ctrl+z")
+  seat.tab.click("Undo")
+  expect seat.laid() == "↓ →"
+  seat.tab.click("Redo")
+  expect seat.laid() == "↓ → ↑"
+}
