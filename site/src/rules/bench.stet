@@ -23,6 +23,19 @@ pub fn Bench.new(puzzle: Puzzle) -> Bench {
   Bench { puzzle, runs: List.filled(puzzle.lengths.size, none) }
 }
 
+// Lays runs that were saved. They may have been edited, or saved for an earlier version of the
+// puzzle, so any that break a rule are left out.
+pub fn Bench.restore(puzzle: Puzzle, saved: [Run?]) -> Bench {
+  var bench = Bench(puzzle)
+  for index in 0..puzzle.lengths.size {
+    if saved.get(index) is some(some(run)) {
+      bench.lay(index, run) catch _ { continue }
+    }
+  }
+
+  bench
+}
+
 spec fn Bench.has_room_for(self, index: Int, run: Run) -> Bool {
   @puzzle.allows(index, run) and every other in 0..@runs.size {
     if @runs[other] is some(laid) {

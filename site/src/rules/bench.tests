@@ -50,3 +50,9 @@ test "a joint is known from its pin, or from a run on either side of it" {
   bench.lift(1)
   expect bench.joint(1) is none and bench.joint(2) is none
 }
+
+test "whatever was saved, only its lawful runs are restored" (junk: List<Run?>) {
+  puzzle = Puzzle(tube_of(loop_route), [])
+  restored = Bench.restore(puzzle, [some(run(0, 1, :right, 3)), some(run(3, 1, :left, 2))] + junk)
+  expect restored.runs[0] == run(0, 1, :right, 3) and restored.runs[1] is none
+}

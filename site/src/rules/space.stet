@@ -1,10 +1,12 @@
 // The space that a tube is bent in: a grid with a front layer, which glows, and a back layer.
+import json { Json }
 
 pub const front = 0
 pub const back = 1
 
 // One cell on one layer. x counts to the right and y counts down, both from 0.
 pub data Spot { x: Int, y: Int, layer: Int = front }
+Spot is Json
 
 pub data Grid { width: Size, height: Size }
 
@@ -42,6 +44,7 @@ pub fn Spot.through(self) -> Heading {
 
 // A piece of tube between two bends. `from` is the end that comes first on the note.
 pub data Run { from: Spot, to: Spot }
+Run is Json
 
 // A run's length counts its steps, so it's one less than the spots that it covers.
 pub fn Run.length(self) -> Int {

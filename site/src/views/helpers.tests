@@ -1,9 +1,17 @@
-import test_tabs { BrowserTab, TestColor, css }
+import test_tabs { BrowserTab, TestColor, css, open_tab, wait }
 import ../paint/frame { Frame, Point }
+import ../rules/catalog
 import ../rules/space { Grid }
 
 // A tab that shows a board, addressed by the board's cells.
 pub data Seat { tab: BrowserTab, grid: Grid }
+
+pub fn open_order(id: Str) -> Seat {
+  found = catalog.find(id) else panic("there's no order {id}")
+  tab = open_tab("/?order={id}")
+  wait(100ms)
+  Seat { tab, grid: found.puzzle.grid }
+}
 
 pub fn board() -> Text { css(".stage canvas") }
 

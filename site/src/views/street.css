@@ -22,7 +22,10 @@
 .pitch h1 { font-size: clamp(2.6rem, 5.8vw, 4.7rem); line-height: 1.05 }
 .pitch h1 span { --gas: var(--blue); display: block; font-size: 0.5em; margin-bottom: 0.2em }
 .pitch p { max-width: 29rem; color: var(--dim); font-size: 1.15rem; line-height: 1.55 }
+.pitch p.neon { color: #fff0f7; font-size: 1.6rem }
+.pitch .button { height: 3rem; padding-inline: 1.5rem; font-size: 1.05rem }
 
+.tally { color: var(--dim) }
 section > header { display: flex; align-items: baseline; justify-content: space-between; margin-bottom: 1rem }
 h2 { font-size: 1.6rem; font-family: var(--font-heading); font-style: italic; font-weight: 400 }
 

@@ -1,6 +1,7 @@
 // The screen where an order is solved.
 import icons
 import widgets/shortcuts
+import ../state/progress
 import ../input/commands { Action }
 import ./note { Note }
 import ./stage { Stage }
@@ -9,18 +10,19 @@ import ./room { BarButton, Room }
 import ../input/session { Session }
 import ../input/words
 import ../paint/scene { Board }
-import ../rules/bench { Bench }
 import ../rules/catalog
 import ../rules/order { Order }
 
 pub view Workbench(order: Order) {
-  var session = Session(Bench(order.puzzle), order.answer)
+  var session = Session(progress.bench(order), order.answer, hints: progress.hints(order))
   var keys = shortcuts.Listener()
   live job = @session.job
   live is_lit = @job.bench.is_lit()
 
   fn run(action: Action) {
+    before = @session.job.bench
     @session.apply(action)
+    if @session.job.bench != before { progress.save(order.id, @session.job.bench, @session.hints) }
     if action is :pick(_) { Window.focus("board") }
   }
 

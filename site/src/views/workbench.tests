@@ -1,15 +1,7 @@
-import test_tabs { css, open_tab, wait }
-import ./helpers { Seat, board }
-import ../rules/catalog
+import test_tabs { css, wait }
+import ./helpers { board, open_order }
 
 with test_tabs
-
-fn open_order(id: Str) -> Seat {
-  found = catalog.find(id) else panic("there's no order {id}")
-  tab = open_tab("/?order={id}")
-  wait(100ms)
-  Seat { tab, grid: found.puzzle.grid }
-}
 
 test "the note lists the runs in order, with the pins between them" {
   tab = open_order("cantina").tab

@@ -1,0 +1,51 @@
+import test_tabs { BrowserTab, css, open_blank_tab, wait }
+import ./helpers { open_order }
+
+with test_tabs
+
+fn captions(tab: BrowserTab) -> List<Text> { tab.texts(css(".order small"))[..3] }
+
+test "work outlasts a reload, and the street shows how far each order has got" {
+  seat = open_order("bistro")
+  seat.tab.click("Hint")
+  seat.bend("RU")
+  seat.tab.reload()
+  expect seat.laid() == "↓ → ↑"
+  seat.bend("LDRUL")
+  seat.tab.click("Next order")
+  seat.bend("RD")
+  seat.tab.click("All orders")
+  expect captions(seat.tab) == ["The Snail, with 1 hint", "2 of 17 runs laid", "11 runs"]
+  expect seat.tab.texts(css(".tally")) == ["1 of 15 lit"]
+  seat.tab.click("Take the next order")
+  expect seat.laid() == "→ ↓"
+}
+
+test "a sign stays lit on the street while it's bent again, and keeps its best score" {
+  seat = open_order("bistro")
+  seat.bend("DRULDRUL")
+  seat.tab.click("Bend it again")
+  for _ in 0..8 { seat.tab.press("h") }
+  expect seat.tab.is_visible("8 runs of one glass tube, bent with 8 hints.")
+  seat.tab.click("Bend it again")
+  seat.tab.click("All orders")
+  expect captions(seat.tab)[0] == "The Snail, with no hints"
+}
+
+test "two tabs on different orders don't lose each other's work" {
+  (first, second) = (open_order("bistro"), open_order("books"))
+  first.bend("D")
+  second.bend("RD")
+  first.bend("RU")
+  second.tab.click("All orders")
+  wait(100ms)
+  expect captions(second.tab) == ["3 of 8 runs laid", "2 of 17 runs laid", "11 runs"]
+}
+
+test "a save that can't be read, or an order that doesn't exist, leaves a fresh street" {
+  tab = open_blank_tab()
+  tab.store(:local, "progress", "not json")
+  tab.visit("/?order=nowhere")
+  expect captions(tab) == ["8 runs", "17 runs", "11 runs"]
+  expect tab.is_visible("Light your first sign")
+}
