@@ -1,6 +1,6 @@
 @import "stet/look";
 
-@palette { color: #ff3e96 }
+@palette { color: #ff3e96; gray: cool }
 
 /* Neon needs the night, so the page is dark on every device. Each screen's own styles are beside its views. */
 :root {

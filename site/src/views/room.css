@@ -41,7 +41,8 @@ h1 {
 }
 
 @media (max-width: 44rem) {
-  .room { grid-template: auto minmax(19rem, 1fr) auto / minmax(0, 1fr); height: auto; min-height: 100dvh }
+  /* The board's height is fixed, so that it can't move under a finger when the text below it wraps. */
+  .room { grid-template: auto max(19rem, 50svh) 1fr / minmax(0, 1fr); height: auto; min-height: 100svh }
   header { padding-block: 0.1rem }
   h1 { font-size: 1.15rem }
   .desk { gap: 0.5rem; padding: 0.6rem; border-left: 0 }

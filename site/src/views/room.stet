@@ -1,8 +1,12 @@
 // The layout of a screen where glass is bent: a bar, a board, and a column beside it.
 import icons { Icon }
 import widgets/tooltips
+import ./help { Help }
+import ../state/sounds
 
 pub view Room(heading: Str, buttons: view(), board: view(), children: view(), ...main) {
+  var shows_help = false
+
   <title>"{heading} · Bending the Glass Flamingo"</title>
   <main class="room" ...>
     <header>
@@ -11,9 +15,20 @@ pub view Room(heading: Str, buttons: view(), board: view(), children: view(), ..
       </a>
       <h1>{heading}</h1>
       buttons()
+      <BarButton
+        label={if sounds.is_muted { "Turn sound on" } else { "Turn sound off" }}
+        icon={if sounds.is_muted { icons.volume_x } else { icons.volume_2 }}
+        on.click={sounds.toggle()}
+      />
+      <BarButton
+        label="How to play"
+        icon={icons.circle_question_mark}
+        on.click={@shows_help = true}
+      />
     </header>
     <div class="stage">board()</div>
     <div class="desk">children()</div>
+    if @shows_help { <Help on.close={@shows_help = false}/> }
     <tooltips.Tooltips/>
   </main>
 }

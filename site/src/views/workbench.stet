@@ -1,6 +1,8 @@
 // The screen where an order is solved.
 import icons
 import widgets/shortcuts
+import ../rules/bench { Bench }
+import ../state/sounds
 import ../state/progress
 import ../input/commands { Action }
 import ./note { Note }
@@ -22,7 +24,11 @@ pub view Workbench(order: Order) {
   fn run(action: Action) {
     before = @session.job.bench
     @session.apply(action)
-    if @session.job.bench != before { progress.save(order.id, @session.job.bench, @session.hints) }
+    if @session.job.bench != before {
+      progress.save(order.id, @session.job.bench, @session.hints)
+      play_sound(before, @session.job.bench)
+    }
+
     if action is :pick(_) { Window.focus("board") }
   }
 
@@ -64,6 +70,14 @@ pub view Workbench(order: Order) {
       <p class="advice">{order.advice}</p>
     }
   </Room>
+}
+
+fn play_sound(before: Bench, after: Bench) {
+  if after.laid().first_where(run => not before.runs.has(run)) is some(run) {
+    sounds.clink(run.length())
+  }
+
+  if after.is_lit() { sounds.buzz() }
 }
 
 view Finished(order: Order, hints: Int, on.again) {

@@ -141,3 +141,20 @@ test "starting over can be undone" {
   seat.tab.click("Redo")
   expect seat.laid() == "↓ → ↑"
 }
+
+test "keys don't bend the tube while the help is open" {
+  seat = open_order("bistro")
+  seat.tab.click("How to play")
+  seat.bend("D")
+  seat.tab.click("Back to the bench")
+  expect seat.laid() == ""
+  seat.bend("D")
+  expect seat.laid() == "↓"
+}
+
+test "the sound stays off after a reload" {
+  tab = open_order("bistro").tab
+  tab.click("Turn sound off")
+  tab.reload()
+  expect tab.is_visible("Turn sound on")
+}

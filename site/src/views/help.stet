@@ -1,0 +1,40 @@
+// The rules and the controls, in a dialog.
+import widgets/dialog
+import widgets/shortcuts
+import ../input/commands
+
+pub view Help(on.close) {
+  <dialog.Dialog class="help" aria-label="How to play" on.close={on.close()}>
+    <h2 tabindex="-1" autofocus>"How to play"</h2>
+    <p>"Fit one glass tube between A and Z. Every sign has exactly one answer."</p>
+    <ul>
+      <li>
+        <b>"The note"</b>" lists the straight runs in order. A run of 3 moves three cells on."
+      </li>
+      <li>
+        <b>"Every bend"</b>" is a right angle. The tube never uses a cell twice on one layer."
+      </li>
+      <li>
+        <b>"A run of 1"</b>
+        " may be a dip to the back layer, or a rise from it. Back there the tube is "
+        "painted black, and can pass behind itself."
+      </li>
+      <li>
+        <b>"The counts"</b>
+        " say how many cells glow in each row and column. A cell glows if the tube "
+        "is on its front layer, even just to dip."
+      </li>
+      <li>
+        <b>"Other letters"</b>
+        " pin a bend in place: gold on the front layer, and black on the back."
+      </li>
+    </ul>
+    <h3>"At the board"</h3>
+    <p>
+      "Drag from any loose end, or tap an arrow. A slanted arrow changes layers. Drag backward to take "
+      "a run off. To start in the middle, pick a run on the note and then the cell where it begins."
+    </p>
+    <shortcuts.Sheet class="wide-only" commands={commands.solving}/>
+    <button class="primary" on.click={on.close()}>"Back to the bench"</button>
+  </dialog.Dialog>
+}
