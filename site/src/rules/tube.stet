@@ -69,6 +69,50 @@ pub fn Tube.add(edit self, heading: Heading, length: Int) {
   @runs.push(run)
 }
 
+// Adds one cell, either to the last run or round a new bend.
+pub fn Tube.grow(edit self, heading: Heading) {
+  claim if fails { identical(self, old self) }
+
+  var grown = self, length = 1
+  if @runs.last() is some(last) and last.heading() == heading {
+    grown.drop_run()
+    length += last.length()
+  }
+
+  grown.add(heading, length)
+  self = grown
+}
+
+// Takes one cell off the end.
+pub fn Tube.shrink(edit self) {
+  last = @runs.last() else return
+  @drop_run()
+  if last.length() > 1 { @repeat(last, last.length() - 1) }
+}
+
+fn Tube.drop_run(edit self) { _ = @runs.pop() }
+
+// Adds a run that goes the same way as one that's known to fit, and no further.
+fn Tube.repeat(edit self, run: Run, length: Int) {
+  heading = run.heading() else panic("a tube's runs are straight")
+  @add(heading, length) catch _ { panic("this run fitted before") }
+}
+
+// The same tube, on the smallest grid that holds it.
+pub fn Tube.cropped(self) -> Tube {
+  var low = @start, high = @start
+  for joint in @joints() {
+    low = Spot { x: min(low.x, joint.x), y: min(low.y, joint.y) }
+    high = Spot { x: max(high.x, joint.x), y: max(high.y, joint.y) }
+  }
+
+  grid = Grid { width: high.x - low.x + 1, height: high.y - low.y + 1 }
+  start = Spot { ..@start, x: @start.x - low.x, y: @start.y - low.y }
+  var cropped = Tube(grid, start) catch _ { panic("the start is one of the joints") }
+  for run in @runs { cropped.repeat(run, run.length()) }
+  cropped
+}
+
 // The number of cells in each row, and in each column, that have tube on their front layer.
 pub data Counts { rows: List<Int>, columns: List<Int> }
 

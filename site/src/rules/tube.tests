@@ -17,3 +17,12 @@ test "a tube can pass behind itself, and only its front cells are counted" {
   expect count_glowing(shape.grid, shape.runs)
     == Counts { rows: [1, 4, 1, 2], columns: [1, 1, 3, 3, 0] }
 }
+
+test "a tube grows and shrinks a cell at a time" {
+  var shape = tube_of("4x4 0,0")
+  for heading in [Heading.right, :right, :down, :dip] { shape.grow(heading) }
+  expect shape == tube_of("4x4 0,0 R2 D1 B")
+  expect shape.grow(:dip) fails Refusal.off_the_grid
+  for _ in 0..3 { shape.shrink() }
+  expect shape == tube_of("4x4 0,0 R1")
+}

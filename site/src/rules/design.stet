@@ -1,0 +1,51 @@
+// A sign that a player has made, and the code that carries it in a link.
+import codec
+import ./order { Glow, Order }
+import ./route
+import ./setter
+import ./space { Grid }
+import ./tube { Tube }
+
+pub const grid = Grid { width: 10, height: 10 }
+pub const fewest_runs = 3
+pub const most_runs = 48
+pub const longest_title = 40
+
+pub data Design { tube: Tube, glow: Glow = :pink, title: Text = "" }
+
+// The code is only meant to keep the answer from being read at a glance.
+pub fn Design.code(self) -> Text {
+  codec.base64_url("{route.write(@tube)}|{@glow.name}|{@title}".bytes)
+}
+
+pub fn Design.from_code(code: Str) -> Design? {
+  bytes = try codec.from_base64(code)
+  (path, some(rest)) = (try bytes.utf8()).cut('|') else return none
+  (glow, some(title)) = rest.cut('|') else return none
+  shape = try route.parse(path)
+  if shape.grid != grid or title.char_count() > longest_title { return none }
+  Design { tube: shape, glow: try Glow.from_name(glow), title }
+}
+
+pub fn Design.shown_title(self) -> Text {
+  if @title.is_blank() { "Untitled" } else { @title.trim() }
+}
+
+pub fn Design.has_fair_length(self) -> Bool { fewest_runs <= @tube.runs.size <= most_runs }
+
+// Runs the setter, which may take seconds. This is none if the sign is too short, too long or too
+// tangled. A link has no pins in it, so it can't bring a puzzle that has two answers.
+pub fn Design.order(self) -> Order? {
+  if not @has_fair_length() { return none }
+  answer = @tube.cropped()
+  puzzle = setter.set(answer) catch _ { return none }
+  Order {
+    id: "gift {route.write(answer)}",
+    customer: "A sign from a friend",
+    title: @shown_title(),
+    advice: "Someone bent this one by hand, and the setter has checked that it has just one answer.",
+    glows: [@glow],
+    answer,
+    puzzle,
+  }
+}

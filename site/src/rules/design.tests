@@ -1,0 +1,28 @@
+import ./helpers { every_answer, tube_of }
+
+test "a design comes back from its code" (glow: Glow) {
+  title = each("", "Café | 🦩 & co?", "x".repeat(longest_title))
+  design = Design { tube: tube_of("10x10 2,3 R3 D2 L1 B U3 F"), glow, title }
+  expect Design.from_code(design.code()) == design
+}
+
+test "a code that's cut short or isn't the studio's is refused" {
+  expect Design.from_code("") is none and Design.from_code("!!") is none
+  expect Design.from_code(Design { tube: tube_of("10x10 2,3 R3 D2") }.code()[..16]) is none
+  expect Design.from_code(Design { tube: tube_of("20x20 2,3 R3 D2") }.code()) is none
+}
+
+test "a design's puzzle is cropped to the tube, and has one answer" {
+  made =
+    Design { tube: tube_of("10x10 2,3 R1 B R2 D2 F D1") }.order() else panic("it's a fair sign")
+  expect made.answer == tube_of("4x4 0,0 R1 B R2 D2 F D1")
+  expect every_answer(made.puzzle) == [made.answer.runs]
+}
+
+test "a tube that's too short or too long makes no puzzle" {
+  expect Design { tube: tube_of("10x10 2,3 R1 D1") }.order() is none
+  zigzag = " D1 R1 U1 R1".repeat(4) + " D2 L1" + " D1 L1 U1 L1".repeat(4)
+  expect Design {
+    tube: tube_of("10x10 1,0" + zigzag + " D2 R1" + " D1 R1 U1 R1".repeat(4)),
+  }.order() is none
+}
