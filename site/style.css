@@ -33,12 +33,13 @@ canvas { display: block; width: 100%; height: 100% }
   text-shadow: 0 0 0.04em #fff, 0 0 0.14em var(--gas), 0 0 0.4em var(--gas), 0 0 1em var(--gas);
 }
 
-/* The buttons and the line of text beside a board. */
+/* The buttons and the lines of text beside a board. */
 .tools { display: grid; grid-template-columns: repeat(3, 1fr); gap: 0.4rem }
 .tools button { gap: 0.3rem; padding-inline: 0.3rem; font-size: 0.9rem; white-space: nowrap }
 .message { min-height: 3em; line-height: 1.4 }
 .message.remark { color: var(--flame) }
+.advice { padding-left: 0.8rem; border-left: 2px solid var(--blue); color: var(--dim) }
 
 @media (max-width: 44rem) {
-  .message { font-size: 0.9rem }
+  .message, .advice { font-size: 0.9rem }
 }

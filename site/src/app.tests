@@ -13,7 +13,7 @@ test "the shop's sign starts dark, and flickers on" {
 
 test "an order opens from its card, and the way back leads to all of them" {
   tab = open_tab("/")
-  expect tab.count(css("a.order")) == 15
+  expect tab.count(css("a.order")) == 16
   tab.click(css("a.order", showing: "Nine Lives Books"))
   expect tab.texts(css("h1")) == ["Nine Lives Books"]
   tab.click("All orders")

@@ -2,8 +2,8 @@
 import ./grip { Grip }
 import ../paint/frame { Point }
 import ../rules/job { Job }
-import ../rules/space { Heading }
-import ../rules/tube { Refusal }
+import ../rules/space { Heading, Run }
+import ../rules/tube { Refusal, Tube }
 
 // Glass that can be dragged.
 pub trait Bendable {
@@ -30,6 +30,28 @@ Job is Bendable {
 
   fn retreat(edit self) { @take_back() }
 }
+
+// In the studio, a tube is drawn out one cell at a time.
+Tube is Bendable {
+  fn grip(self) -> Grip? {
+    came_from = @runs.last()?.reversed().heading()
+    Grip {
+      at: @end(),
+      length: 1,
+      open: Heading.all.filter(heading => can_grow(self, heading)),
+      behind: came_from.map(heading => Run { from: @end(), to: @end().moved(heading, 1) }),
+    }
+  }
+
+  fn try_bend(edit self, heading: Heading) -> Refusal? {
+    @grow(heading) catch reason { return reason }
+    none
+  }
+
+  fn retreat(edit self) { @shrink() }
+}
+
+fn can_grow(take trial: Tube, heading: Heading) -> Bool { trial.try_bend(heading) is none }
 
 // A drag has reached a cell once it's this near the middle. That's under a half, so a pointer that
 // trembles on the line between two cells doesn't keep laying a run and taking it back.

@@ -1,6 +1,8 @@
 // The sentences that tell the player what's going on. They also stand in for the picture, for
 // someone who can't see it.
 import ../rules/bench { Bench }
+import ./sketch { Sketch }
+import ../rules/design
 import ../rules/job { Help, Job }
 import ../rules/space { Heading, Spot }
 import ../rules/tube { Refusal }
@@ -61,6 +63,24 @@ pub fn status(job: Job) -> Text {
       "{run} is {job.bench.puzzle.lengths[tip.index]} long. Bend it from {place(tip.at)}, toward {toward}."
     }
   }
+}
+
+pub fn sketch_status(sketch: Sketch) -> Text {
+  runs = sketch.tube.runs.size
+  end = place(sketch.tube.end())
+  if sketch.is_placing {
+    return "Pick a cell to start from, or press Enter for {end}."
+  }
+
+  if runs < design.fewest_runs {
+    return "The flame is at {end}. A sign needs {design.fewest_runs} runs or more."
+  }
+
+  if runs > design.most_runs {
+    return "That's {runs} runs, and a note has room for only {design.most_runs}."
+  }
+
+  "The flame is at {end}. That's {runs} runs so far."
 }
 
 pub fn counts(bench: Bench) -> Text {

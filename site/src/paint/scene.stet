@@ -3,6 +3,7 @@ import ./frame { Point }
 import ../input/dragging { Bendable }
 import ../input/grip { Grip }
 import ../input/session { Session }
+import ../input/sketch { Sketch }
 import ../rules/bench { Bench }
 import ../rules/order { Glows }
 import ../rules/space { Grid, Run, Spot }
@@ -53,5 +54,16 @@ pub fn Board.of_session(session: Session) -> Board {
     pulled_to: session.pulled_to(),
     held: if job.hand is :holding(index) { job.bench.run(index) } else { none },
     cursor: if job.hand is :placing(_, at) { at } else { none },
+  }
+}
+
+pub fn Board.of_sketch(sketch: Sketch) -> Board {
+  start = sketch.tube.start
+  Board {
+    grid: sketch.tube.grid,
+    runs: sketch.tube.runs.map(run => some(run)),
+    pins: if sketch.is_placing { [] } else { [Pin { letter: "A", at: start }] },
+    grip: sketch.grip(),
+    cursor: if sketch.is_placing { start } else { none },
   }
 }

@@ -1,27 +1,32 @@
 // Joins runs into the unbroken lines that are drawn, and says how they come alight.
 import ./frame { Point, point_of }
-import ../rules/space { Run }
+import ../rules/space { Run, Spot }
 
 pub data Strand { is_glowing: Bool, points: List<Point> }
 
 pub fn of(runs: [Run?]) -> List<Strand> {
-  var strands = List<Strand>(), is_joined = false
-  for slot in runs {
-    run = slot else {
-      is_joined = false
-      continue
-    }
-
-    is_glowing = run.is_glowing()
-    if not is_joined or strands[strands.size - 1].is_glowing != is_glowing {
-      strands.push(Strand { is_glowing, points: [point_of(run.from)] })
+  var strands = List<Strand>()
+  for index, slot in runs {
+    run = slot else continue
+    (before, after) = (neighbor(runs, index - 1), neighbor(runs, index + 1))
+    if run.heading() == :dip and before is none { strands.push(bead(run.from)) }
+    if before?.is_glowing() != run.is_glowing() {
+      strands.push(Strand { is_glowing: run.is_glowing(), points: [point_of(run.from)] })
     }
 
     strands[strands.size - 1].points.push(point_of(run.to))
-    is_joined = true
+    if run.heading() == :rise and after is none { strands.push(bead(run.to)) }
   }
 
   strands
+}
+
+fn neighbor(runs: [Run?], index: Int) -> Run? { try runs.get(index) }
+
+// A tube that starts with a dip, or ends with a rise, still glows in that one cell.
+fn bead(at: Spot) -> Strand {
+  center = point_of(at)
+  Strand { is_glowing: true, points: [center, center.plus(Point { x: 0.01, y: 0.0 })] }
 }
 
 // A sign is steady this long after it's switched on.

@@ -11,6 +11,11 @@ test "a strand ends where the tube changes layers, or where a run is missing" {
   expect outline(runs) == [(true, 2), (true, 2), (false, 4), (true, 2)]
 }
 
+test "a tube that's in front only at its ends glows there" {
+  runs = tube_of("3x1 0,0 B R2 F").runs.map(run => some(run))
+  expect outline(runs) == [(true, 2), (false, 4), (true, 2)]
+}
+
 test "a strand starts dark, falters three times, and is steady once it has warmed up" {
   number = each(0..3)
   levels = List.filled_by(301, step => powers(warm_up_seconds * F64(step) / 300.0)[number])

@@ -59,6 +59,7 @@ h2 { font-size: 1.6rem; font-family: var(--font-heading); font-style: italic; fo
 .order small { color: var(--dim) }
 .thumbnail { position: relative; aspect-ratio: 4 / 3; margin-bottom: 0.6rem }
 .thumbnail > :global(*) { position: absolute; inset: 0 }
+.own span { --gas: #3cf06e; display: grid; place-items: center; background: var(--night); font-size: 1.4rem }
 
 @media (max-width: 44rem) {
   .street { padding-inline: 1rem }

@@ -48,6 +48,15 @@ pub view Street() {
       </header>
       <ol class="orders">
         for order in catalog.orders key order.id { <li><Card order={order}/></li> }
+        <li>
+          <a class="order own" href="?room=studio">
+            <div class="thumbnail">
+              <span class="neon" aria-hidden="true">"Your name here"</span>
+            </div>
+            <strong>"Bend your own"</strong>
+            <small>"Make a puzzle for a friend"</small>
+          </a>
+        </li>
       </ol>
     </section>
   </main>

@@ -1,10 +1,7 @@
-.advice { padding-left: 0.8rem; border-left: 2px solid var(--blue); color: var(--dim) }
-
 .finished { display: grid; gap: 0.9rem; justify-items: center; margin-block: auto; text-align: center }
 .finished p { color: var(--dim) }
 .finished h2 { font-size: 2.6rem; line-height: 1.1 }
 
 @media (max-width: 44rem) {
-  .advice { font-size: 0.85rem }
   .finished { gap: 0.6rem; padding-block: 0.6rem }
 }

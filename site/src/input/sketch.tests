@@ -1,0 +1,37 @@
+import ../rules/helpers { tube_of }
+
+fn sketch_after(actions: [Action]) -> Sketch {
+  var sketch = Sketch(tube_of("6x6 1,1"))
+  for action in actions { sketch.apply(action) }
+  sketch
+}
+
+fn at(x: F64, y: F64) -> Point { Point { x, y } }
+
+test "the keys choose a start, and then bend from it" {
+  sketch = sketch_after([:go(:right), :set_down, :go(:down), :go(:down), :go(:up), :change_layer])
+  expect sketch.tube == tube_of("6x6 2,1 D1 B")
+}
+
+test "a drag starts the tube where it's pressed, and stops at the edge" {
+  sketch = sketch_after([:press(at(0.0, 2.0)), :drag(at(3.0, 2.0)), :drag(at(3.0, 9.0))])
+  expect sketch.tube == tube_of("6x6 0,2 R3 D3")
+}
+
+test "a tap draws the tube only to a cell that's in line with it" {
+  sketch = sketch_after([
+    :press(at(0.0, 0.0)), :drag(at(1.0, 0.0)), :press(at(4.0, 0.0)), :press(at(1.0, 3.0)),
+    :drag(at(1.0, 4.0)),
+  ])
+  expect sketch.tube == tube_of("6x6 0,0 R4") and sketch.remark is not none
+}
+
+test "undo brings back a tube that was cleared, ready to go on with" {
+  sketch = sketch_after([:set_down, :go(:down), :start_over, :go(:right), :undo, :go(:right)])
+  expect sketch.tube == tube_of("6x6 1,1 D1 R1")
+}
+
+test "no string of actions panics, or leaves a tube waiting for its start" (actions: List<Action>) {
+  sketch = sketch_after(actions)
+  expect sketch.tube.runs.is_empty() or not sketch.is_placing
+}

@@ -1,0 +1,132 @@
+// The screen where players bend signs of their own.
+import icons
+import widgets/shortcuts
+import ./room { BarButton, Room }
+import ./stage { Stage }
+import ./tools { LayerTool, Tool }
+import ../input/commands { Action }
+import ../input/sketch { Sketch }
+import ../input/words
+import ../paint/scene { Board }
+import ../rules/design { Design }
+import ../rules/order { Glow }
+import ../state/draft
+import ../state/sounds
+
+pub view Studio() {
+  var sketch = Sketch(draft.load().tube)
+  var glow = draft.load().glow
+  var title = draft.load().title
+  var is_lit = false
+  var keys = shortcuts.Listener()
+  live design = Design { tube: @sketch.tube, glow: @glow, title: @title }
+
+  task keep_draft {
+    restart on @design
+
+    draft.save(@design)
+  }
+
+  fn run(action: Action) {
+    if not @is_lit { @sketch.apply(action) }
+  }
+
+  fn switch_on() {
+    @is_lit = true
+    sounds.buzz()
+  }
+
+  <Room
+    heading="Bend your own"
+    on.keydown={
+      if not @is_lit and @keys.press(event, commands.bending) is some(action) { run(action) }
+    }
+  >
+    view buttons() {
+      <BarButton
+        label="Start over"
+        icon={icons.rotate_ccw}
+        disabled={@is_lit or @sketch.tube.runs.is_empty()}
+        on.click={run(:start_over)}
+      />
+    }
+    view board() {
+      <Stage
+        scene={
+          if @is_lit { :sign(@sketch.tube, [@glow]) } else { :board(Board.of_sketch(@sketch)) }
+        }
+        label={if @is_lit { "Your sign, in neon" } else { "The board" }}
+        on.run={run(value)}
+      />
+    }
+    if @is_lit {
+      <Finishing glow={edit @glow} title={edit @title}/>
+      <button class="ghost" on.click={@is_lit = false}>"Keep bending"</button>
+    } else {
+      <Tools sketch={@sketch} on.run={run(value)}/>
+      <p class="message" class.remark={@sketch.remark is not none} role="status">
+        {@sketch.remark else words.sketch_status(@sketch)}
+      </p>
+      <button class="primary" disabled={not @design.has_fair_length()} on.click={switch_on()}>
+        "Switch it on"
+      </button>
+      <p class="advice">
+        "Draw a picture in one line. Dip to the back layer to hide a stretch, or to cross behind the tube. "
+        "Then send it to a friend as a puzzle."
+      </p>
+    }
+  </Room>
+}
+
+view Tools(sketch: Sketch, on.run: Action) {
+  live can_change_layer = sketch.grip()?.open.has(sketch.tube.end().through()) == true
+
+  <div class="tools pairs">
+    <LayerTool
+      at={sketch.tube.end()}
+      disabled={not @can_change_layer}
+      on.click={on.run(:change_layer)}
+    />
+    <Tool
+      label="Take back"
+      icon={icons.delete}
+      disabled={sketch.is_placing}
+      on.click={on.run(:take_back)}
+    />
+    <Tool
+      label="Undo"
+      icon={icons.undo_2}
+      disabled={not sketch.history.can_undo()}
+      on.click={on.run(:undo)}
+    />
+    <Tool
+      label="Redo"
+      icon={icons.redo_2}
+      disabled={not sketch.history.can_redo()}
+      on.click={on.run(:redo)}
+    />
+  </div>
+}
+
+view Finishing(edit glow: Glow, edit title: Text) {
+  <label>
+    "Title, which is shown once it's solved"
+    <input
+      maxlength={design.longest_title}
+      placeholder="Untitled"
+      autocomplete="off"
+      value={edit @title}
+    />
+  </label>
+  <div class="swatches" role="group" aria-label="Color">
+    for choice in Glow.all {
+      <button
+        class="plain swatch"
+        aria-label={choice.label}
+        aria-pressed={@glow == choice}
+        style.color="rgb({choice.rgb.0} {choice.rgb.1} {choice.rgb.2})"
+        on.click={@glow = choice}
+      ></button>
+    }
+  </div>
+}

@@ -1,0 +1,30 @@
+import test_tabs { css, open_tab, wait }
+import ./helpers { Seat }
+
+with test_tabs
+
+fn open_studio() -> Seat {
+  tab = open_tab("/")
+  tab.click(css("a.own"))
+  wait(100ms)
+  Seat { tab, grid: design.grid }
+}
+
+test "a sign can be drawn, switched on and colored, and it outlasts a reload" {
+  seat = open_studio()
+  seat.drag([(2, 2), (6, 2), (6, 5)])
+  expect seat.tab.is_disabled("Switch it on")
+  expect seat.message() == "The flame is at row 6, column 7. A sign needs 3 runs or more."
+  seat.bend("LL")
+  seat.tab.click("Switch it on")
+  seat.tab.type("Title, which is shown once it's solved", "Odd hook")
+  seat.tab.click("Green")
+  wait(3s)
+  expect seat.color(4.0, 2.2).g > seat.color(4.0, 2.2).r + 50
+
+  seat.tab.reload()
+  expect seat.message() == "The flame is at row 6, column 5. That's 3 runs so far."
+  seat.tab.click("Switch it on")
+  expect seat.tab.value(css("input[maxlength]")) == "Odd hook"
+  expect seat.tab.attribute("Green", "aria-pressed") == "true"
+}
