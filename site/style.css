@@ -35,7 +35,8 @@ canvas { display: block; width: 100%; height: 100% }
 
 /* The buttons and the lines of text beside a board. */
 .tools { display: grid; grid-template-columns: repeat(3, 1fr); gap: 0.4rem }
-.tools button { gap: 0.3rem; padding-inline: 0.3rem; font-size: 0.9rem; white-space: nowrap }
+.tools.pairs { grid-template-columns: 1fr 1fr }
+.tools > * { gap: 0.3rem; padding-inline: 0.3rem; font-size: 0.9rem; white-space: nowrap }
 .message { min-height: 3em; line-height: 1.4 }
 .message.remark { color: var(--flame) }
 .advice { padding-left: 0.8rem; border-left: 2px solid var(--blue); color: var(--dim) }

@@ -1,5 +1,5 @@
 import test_tabs { BrowserTab, css, open_blank_tab, wait }
-import ./helpers { open_order }
+import ./seat { open_order }
 
 with test_tabs
 

@@ -1,5 +1,3 @@
-.tools.pairs { grid-template-columns: 1fr 1fr }
-
 .swatches { display: flex; justify-content: space-between; padding: 0.3rem }
 
 .swatch {

@@ -1,6 +1,7 @@
 // The screen where players bend signs of their own.
 import icons
 import widgets/shortcuts
+import ./gift { Share }
 import ./room { BarButton, Room }
 import ./stage { Stage }
 import ./tools { LayerTool, Tool }
@@ -61,6 +62,7 @@ pub view Studio() {
     }
     if @is_lit {
       <Finishing glow={edit @glow} title={edit @title}/>
+      <Share sign={@design}/>
       <button class="ghost" on.click={@is_lit = false}>"Keep bending"</button>
     } else {
       <Tools sketch={@sketch} on.run={run(value)}/>

@@ -1,5 +1,5 @@
 import test_tabs { css, open_tab, wait }
-import ./helpers { Seat }
+import ./seat { Seat }
 
 with test_tabs
 

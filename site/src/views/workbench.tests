@@ -1,5 +1,5 @@
 import test_tabs { css, wait }
-import ./helpers { board, open_order }
+import ./seat { board, open_order }
 
 with test_tabs
 

@@ -1,0 +1,52 @@
+import test_tabs { BrowserTab, becomes_true, css, open_blank_tab, open_tab }
+import ./seat { Seat }
+import ../rules/helpers { tube_of }
+import ../rules/space { Grid }
+
+with test_tabs
+
+fn switch_on(path: Str) -> BrowserTab {
+  tab = open_blank_tab()
+  tab.store(:local, "draft", "\"{Design { tube: tube_of(path) }.code()}\"")
+  tab.visit("/?room=studio")
+  tab.click("Switch it on")
+  tab
+}
+
+test "a friend who opens the link gets the puzzle with its pin, and sees the title once it's lit" {
+  tab = switch_on("10x10 2,3 R1 B R2 D2 F D1")
+  expect becomes_true(
+    5s,
+    () => tab.is_visible("The setter pinned 1 bend, so that it has just one answer."),
+  )
+  tab.click("Copy the link")
+  tab.type(css("input[maxlength]"), "Two sparks")
+  tab.click("Copy the link")
+  expect tab.is_visible("Copied") and tab.copied() == tab.value("Link to the puzzle")
+
+  (_, query) = tab.value("Link to the puzzle").cut('?')
+  friend = Seat {
+    tab: open_tab("/?{query else ""}", browser: "friend"),
+    grid: Grid { width: 4, height: 4 },
+  }
+
+  expect becomes_true(5s, () => friend.tab.texts(css(".note li")).join(" ") == "A 1 1 2 B 2 1 1 Z")
+  friend.bend("RBRDF")
+  expect not friend.tab.is_visible("Two sparks")
+  friend.bend("D")
+  expect friend.tab.is_visible("Two sparks")
+}
+
+test "a sign that's too tangled to check gets no link" {
+  set_time_limit(2m)
+  tab = switch_on("10x10 0,0" + " R1 D1".repeat(9) + " B" + " L1 U1".repeat(9))
+  expect becomes_true(60s, () => tab.has_text(css(".message"), "too tangled"))
+  expect not tab.is_visible("Copy the link")
+}
+
+test "a broken link says so, and leads to the street" {
+  tab = open_tab("/?gift=MTB4MTAg")
+  expect becomes_true(5s, () => tab.is_visible("Broken glass"))
+  tab.click("See the other orders")
+  expect tab.is_visible("Tonight's orders")
+}
