@@ -4,7 +4,7 @@ import ./setter
 test "an order has the setter's pins, and its answer lights it" {
   set_time_limit(2m)
   listed = orders[each(0..orders.size)]
-  expect listed.puzzle == setter.set(listed.answer, budget: 10_000_000)
+  expect listed.puzzle == setter.set(listed.answer)
 
   var bench = Bench(listed.puzzle)
   for index, run in listed.answer.runs { bench.lay(index, run) }

@@ -8,7 +8,7 @@ import ./tube { Tube }
 // every pin that's left is still needed at the end.
 //
 // This fails with `TooHard` sooner than leave in a pin that it isn't sure of.
-pub fn set(shape: Tube, budget: Int = 3_000_000) -> Puzzle {
+pub fn set(shape: Tube, budget: Int = 10_000_000) -> Puzzle {
   var pinned = List<Int>(), tries_left = budget
   for bend in 1..shape.runs.size { pinned.push(bend) }
   for bend in 1..shape.runs.size {

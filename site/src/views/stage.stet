@@ -23,6 +23,7 @@ pub view Stage(scene: Scene, label: Str, on.run: Action) {
     scene={scene}
     flickers={true}
     tabindex="0"
+    autofocus
     role="img"
     aria-label={label}
     on.keydown.enter={on.run(:set_down)}

@@ -29,7 +29,11 @@ pub view Studio() {
   }
 
   fn run(action: Action) {
-    if not @is_lit { @sketch.apply(action) }
+    if @is_lit { return }
+    @sketch.apply(action)
+
+    // Enter sets the start down only while the board has the focus.
+    if @sketch.is_placing { Window.focus("board") }
   }
 
   fn switch_on() {

@@ -28,3 +28,15 @@ test "a sign can be drawn, switched on and colored, and it outlasts a reload" {
   expect seat.tab.value(css("input[maxlength]")) == "Odd hook"
   expect seat.tab.attribute("Green", "aria-pressed") == "true"
 }
+
+test "Enter sets the start down, both on arriving and after starting over" {
+  seat = open_studio()
+  seat.tab.press("enter")
+  seat.bend("RRD")
+  expect seat.message() == "The flame is at row 3, column 4. A sign needs 3 runs or more."
+  seat.tab.click("Start over")
+  seat.bend("D")
+  seat.tab.press("enter")
+  seat.bend("B")
+  expect seat.tab.is_visible("Rise")
+}

@@ -29,7 +29,8 @@ pub view Workbench(order: Order) {
       play_sound(before, @session.job.bench)
     }
 
-    if action is :pick(_) { Window.focus("board") }
+    // Enter sets a run down only while the board has the focus.
+    if action is :pick(_) or @session.job.hand is :placing(_, _) { Window.focus("board") }
   }
 
   <Room
