@@ -31,7 +31,7 @@ pub fn paint(brush: Brush, board: Board) {
 fn paint_tube(brush: Brush, runs: [Run?]) {
   all = strands.of(runs)
   for strand in all {
-    if not strand.is_glowing { glass.painted(brush, strand.points, "#8d84a3") }
+    if not strand.is_glowing { glass.painted(brush, strand.points) }
   }
 
   for strand in all {

@@ -29,29 +29,23 @@ pub fn Point.spot(self, layer: Int) -> Spot {
 
 fn nearest_line(position: F64) -> Int { position.round().to_int_clamped(-99, 99) }
 
-// The counts go above the grid and to its left, so those sides need more room.
-const margin_before = 1.0
-const margin_after = 0.5
+// The margin is in cells, and has room for the counts.
+const margin = 0.92
 const largest_cell = 92.0
 
 pub data Frame { width: F64, height: F64, cell: F64, origin: Point }
 
-// Fits a grid in a canvas of this size.
+// Fits a grid in the middle of a canvas of this size.
 pub fn Frame.new(grid: Grid, width: F64, height: F64) -> Frame {
-  across = F64(grid.width) + margin_before + margin_after
-  down = F64(grid.height) + margin_before + margin_after
-  cell = min(width / across, height / down).clamp(1.0, largest_cell)
+  (across, down) = (F64(grid.width), F64(grid.height))
+  fitting = min(width / (across + 2.0 * margin), height / (down + 2.0 * margin))
+  cell = fitting.clamp(1.0, largest_cell)
   origin = Point {
-    x: first_middle(grid.width, width, cell),
-    y: first_middle(grid.height, height, cell),
+    x: (width - (across - 1.0) * cell) / 2.0,
+    y: (height - (down - 1.0) * cell) / 2.0,
   }
 
   Frame { width, height, cell, origin }
-}
-
-// The grid is centered, unless that would leave no room for the counts.
-fn first_middle(cells: Int, pixels: F64, cell: F64) -> F64 {
-  max((pixels - F64(cells) * cell) / 2.0, margin_before * cell) + cell / 2.0
 }
 
 pub fn Frame.to_pixels(self, point: Point) -> Point {

@@ -7,8 +7,9 @@ import ../rules/order { Glow, Glows }
 
 const thickness = 0.25
 
-pub fn painted(brush: Brush, points: [Point], rim: Str) {
-  brush.line(points, thickness + 0.03, rim)
+// A pale rim lets black glass be seen on a dark board.
+pub fn painted(brush: Brush, points: [Point]) {
+  brush.line(points, thickness + 0.03, "#8d84a3")
   brush.line(points, thickness - 0.02, "#050507")
   brush.line(shifted(points, -0.04), 0.03, "rgb(255 255 255 / 0.14)")
 }
@@ -38,8 +39,11 @@ pub fn sign(brush: Brush, all: [Strand], glows: Glows, powers: [F64]) {
     light_wall(brush, strand.points, glows[number % glows.size], powers[number % powers.size])
   }
 
+  // The glare hides most of the black glass, as it does on a real sign.
   for strand in all {
-    if not strand.is_glowing { painted(brush, strand.points, "rgb(0 0 0 / 0.4)") }
+    if not strand.is_glowing {
+      brush.line(strand.points, thickness * 0.8, "rgb(0 0 0 / 0.42)")
+    }
   }
 
   for number, strand in glowing {
