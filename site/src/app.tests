@@ -19,3 +19,10 @@ test "an order opens from its card, and the way back leads to all of them" {
   tab.click("All orders")
   expect tab.is_visible("Tonight's orders")
 }
+
+test "clicking and typing at random breaks nothing" {
+  set_time_limit(2m)
+  tab = open_tab(each("/?order=diner", "/?room=studio"))
+  tab.run_random_steps(60)
+  expect tab.count(css("main")) == 1
+}

@@ -38,7 +38,7 @@ Tube is Bendable {
     Grip {
       at: @end(),
       length: 1,
-      open: Heading.all.filter(heading => can_grow(self, heading)),
+      open: Heading.all.filter(heading => can_grow(copy self, heading)),
       behind: came_from.map(heading => Run { from: @end(), to: @end().moved(heading, 1) }),
     }
   }

@@ -24,7 +24,7 @@ pub type Session {
   drag: Drag? = none,
 }
 
-pub fn Session.new(bench: Bench, answer: Tube, hints: Int = 0) -> Session {
+pub fn Session.new(take bench: Bench, take answer: Tube, hints: Int = 0) -> Session {
   Session { job: Job(bench), answer, hints }
 }
 

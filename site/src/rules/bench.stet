@@ -17,7 +17,7 @@ pub type Bench { pub readonly puzzle: Puzzle, pub readonly runs: List<Run?> }
     }
   }
 
-pub fn Bench.new(puzzle: Puzzle) -> Bench {
+pub fn Bench.new(take puzzle: Puzzle) -> Bench {
   claim result.puzzle == puzzle and result.runs.all(run => run is none)
 
   Bench { puzzle, runs: List.filled(puzzle.lengths.size, none) }

@@ -15,8 +15,15 @@ pub type Puzzle {
   claim @pins.size == @lengths.size + 1
   claim @pins[0] is not none and @pins[@lengths.size] is not none
 
-// Makes the puzzle that has the tube's two ends fixed, and also the bends that are listed.
+// Makes the puzzle that has the tube's two ends fixed, and also the bends that are listed. The tube
+// always fits it.
 pub fn Puzzle.new(shape: Tube, pinned_bends: [Int]) -> Puzzle {
+  claim result.grid == shape.grid and result.lengths.size == shape.runs.size
+  claim every index in 0..shape.runs.size { result.allows(index, shape.runs[index]) }
+  claim every bend in 1..shape.runs.size {
+    (result.pins[bend] is not none) == pinned_bends.has(bend)
+  }
+
   joints = shape.joints()
   Puzzle {
     grid: shape.grid,

@@ -53,7 +53,14 @@ pub fn Tube.new(grid: Grid, start: Spot) -> Tube {
 pub fn Tube.end(self) -> Spot { @runs.last()?.to else @start }
 
 // Where each run begins, and then where the last one ends.
-pub fn Tube.joints(self) -> List<Spot> { [@start] + @runs.map(run => run.to) }
+pub fn Tube.joints(self) -> List<Spot> {
+  claim result.size == @runs.size + 1
+  claim every index in 0..@runs.size {
+    result[index] == @runs[index].from and result[index + 1] == @runs[index].to
+  }
+
+  [@start] + @runs.map(run => run.to)
+}
 
 // Bends the tube at its end, and adds a run.
 pub fn Tube.add(edit self, heading: Heading, length: Int) {

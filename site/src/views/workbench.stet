@@ -49,7 +49,7 @@ pub view Workbench(order: Order) {
       <Stage
         scene={
           if @is_lit {
-            :sign(order.answer, order.glows)
+            :sign(copy order.answer, copy order.glows)
           } else {
             :board(Board.of_session(@session))
           }
