@@ -1,9 +1,9 @@
 // Makes a tube follow the pointer.
-import ./grip { Grip }
 import ../paint/frame { Point }
 import ../rules/job { Job }
 import ../rules/space { Heading, Run }
 import ../rules/tube { Refusal, Tube }
+import ./grip { Grip }
 
 // Glass that can be dragged.
 pub trait Bendable {

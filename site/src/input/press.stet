@@ -1,9 +1,9 @@
 // What a press on the board means to someone who is solving a puzzle.
-import ./dragging { Bendable }
-import ./grip { Grip }
 import ../paint/frame { Point, point_of }
 import ../rules/job { Job, Tip }
 import ../rules/space { Heading }
+import ./dragging { Bendable }
+import ./grip { Grip }
 
 // The loose ends under the pointer. A cell may have some on each layer, and a pin may have two.
 pub fn tips_under(job: Job, pointer: Point) -> List<Tip> {

@@ -1,14 +1,14 @@
 // One sitting at a puzzle. Every key, button and touch arrives here as an Action.
 import extra/undo { History }
-import ./commands { Action }
-import ./dragging { Bendable }
-import ./press
-import ./words
 import ../paint/frame { Point }
 import ../rules/bench { Bench }
 import ../rules/job { Job }
 import ../rules/space { Heading }
 import ../rules/tube { Tube }
+import ./commands { Action }
+import ./dragging { Bendable }
+import ./press
+import ./words
 
 // `is_second_tap` holds while the pointer has only come down on the end that was already in hand.
 data Drag { pointer: Point, is_second_tap: Bool }

@@ -1,12 +1,12 @@
 // One sitting in the studio, where a tube is bent freely, a cell at a time.
 import extra/undo { History }
+import ../paint/frame { Point }
+import ../rules/space { Heading, Spot }
+import ../rules/tube { Tube }
 import ./commands { Action }
 import ./dragging { Bendable }
 import ./grip { Grip }
 import ./words
-import ../paint/frame { Point }
-import ../rules/space { Heading, Spot }
-import ../rules/tube { Tube }
 
 pub type Sketch {
   pub readonly tube: Tube,

@@ -1,11 +1,11 @@
 // The sentences that tell the player what's going on. They also stand in for the picture, for
 // someone who can't see it.
 import ../rules/bench { Bench }
-import ./sketch { Sketch }
 import ../rules/design
 import ../rules/job { Help, Job }
 import ../rules/space { Heading, Spot }
 import ../rules/tube { Refusal }
+import ./sketch { Sketch }
 
 pub table refusal(reason: Refusal) -> Str {
   :off_the_grid        => "That would run off the board."

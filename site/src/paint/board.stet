@@ -1,12 +1,12 @@
 // The board that a sign is bent on: its cells, its counts, the tube so far and the pins.
+import ../rules/space { Run }
+import ../rules/tube { Counts }
 import ./brush { Brush }
 import ./frame { Point, point_of }
 import ./glass
 import ./scene { Board, Pin }
 import ./strands
 import ./torch
-import ../rules/space { Run }
-import ../rules/tube { Counts }
 
 const brass = "#e9c46a"
 

@@ -1,9 +1,9 @@
 // The tube itself: painted black, unlit, or glowing.
 import browser
+import ../rules/order { Glow, Glows }
 import ./brush { Brush }
 import ./frame { Point }
 import ./strands { Strand }
-import ../rules/order { Glow, Glows }
 
 const thickness = 0.25
 

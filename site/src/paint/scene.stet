@@ -1,5 +1,4 @@
 // All that a canvas shows, as a plain value, so that it's painted again only when that changes.
-import ./frame { Point }
 import ../input/dragging { Bendable }
 import ../input/grip { Grip }
 import ../input/session { Session }
@@ -8,6 +7,7 @@ import ../rules/bench { Bench }
 import ../rules/order { Glows }
 import ../rules/space { Grid, Run, Spot }
 import ../rules/tube { Counts, Tube }
+import ./frame { Point }
 
 pub type Scene = sign(tube: Tube, glows: Glows) | board(Board)
 

@@ -1,6 +1,6 @@
 // Joins runs into the unbroken lines that are drawn, and says how they come alight.
-import ./frame { Point, point_of }
 import ../rules/space { Run, Spot }
+import ./frame { Point, point_of }
 
 pub data Strand { is_glowing: Bool, points: List<Point> }
 

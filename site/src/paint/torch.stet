@@ -1,9 +1,9 @@
 // The marks that show what the player is doing: the flame, and the ways that it could go.
 import browser
-import ./brush { Brush }
-import ./frame { Point, point_of }
 import ../input/grip { Grip }
 import ../rules/space { Heading, Run, Spot }
+import ./brush { Brush }
+import ./frame { Point, point_of }
 
 const flame = "#ffb347"
 const ember = "rgb(255 140 40 / 0.9)"

@@ -1,8 +1,8 @@
 // Sending a sign to a friend, and opening one.
 import browser
-import ./workbench { Workbench }
 import ../rules/design { Design }
 import ../state/setting { Verdict }
+import ./workbench { Workbench }
 
 pub view Share(sign: Design) {
   var verdict = Verdict.thinking

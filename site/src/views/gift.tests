@@ -1,7 +1,7 @@
 import test_tabs { BrowserTab, becomes_true, css, open_blank_tab, open_tab }
-import ./seat { Seat }
 import ../rules/helpers { tube_of }
 import ../rules/space { Grid }
+import ./seat { Seat }
 
 with test_tabs
 

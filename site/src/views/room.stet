@@ -1,8 +1,8 @@
 // The layout of a screen where glass is bent: a bar, a board, and a column beside it.
 import icons { Icon }
 import widgets/tooltips
-import ./help { Help }
 import ../state/sounds
+import ./help { Help }
 
 pub view Room(heading: Str, buttons: view(), board: view(), children: view(), ...main) {
   var shows_help = false

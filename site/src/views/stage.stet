@@ -1,8 +1,8 @@
 // A picture that takes presses and drags, and reports them in cells.
-import ./picture { Picture }
 import ../input/commands { Action }
 import ../paint/frame { Frame, Point }
 import ../paint/scene { Scene }
+import ./picture { Picture }
 
 pub view Stage(scene: Scene, label: Str, on.run: Action) {
   // Only the first finger counts, so that a palm on the screen doesn't pull the tube about.

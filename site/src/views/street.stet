@@ -1,11 +1,11 @@
 // The first screen: the shop's own sign, and its orders.
-import ./picture { Picture }
 import ../input/words
 import ../paint/scene { Board, Scene }
 import ../rules/catalog
 import ../rules/order { Order }
 import ../rules/route
 import ../state/progress
+import ./picture { Picture }
 
 const shop_route =
   "14x20 0,5 U2 R1 B U1 F U1 R1 U1 R2 D1 R1 D3 L1 D1 L1 D1 L1 D4 R1 D1 R1 D1 R5 U1 "

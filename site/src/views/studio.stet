@@ -1,10 +1,6 @@
 // The screen where players bend signs of their own.
 import icons
 import widgets/shortcuts
-import ./gift { Share }
-import ./room { BarButton, Room }
-import ./stage { Stage }
-import ./tools { LayerTool, Tool }
 import ../input/commands { Action }
 import ../input/sketch { Sketch }
 import ../input/words
@@ -13,6 +9,10 @@ import ../rules/design { Design }
 import ../rules/order { Glow }
 import ../state/draft
 import ../state/sounds
+import ./gift { Share }
+import ./room { BarButton, Room }
+import ./stage { Stage }
+import ./tools { LayerTool, Tool }
 
 pub view Studio() {
   var sketch = Sketch(draft.load().tube)

@@ -1,19 +1,19 @@
 // The screen where an order is solved.
 import icons
 import widgets/shortcuts
-import ../rules/bench { Bench }
-import ../state/sounds
-import ../state/progress
 import ../input/commands { Action }
-import ./note { Note }
-import ./stage { Stage }
-import ./tools { Tools }
-import ./room { BarButton, Room }
 import ../input/session { Session }
 import ../input/words
 import ../paint/scene { Board }
+import ../rules/bench { Bench }
 import ../rules/catalog
 import ../rules/order { Order }
+import ../state/progress
+import ../state/sounds
+import ./note { Note }
+import ./room { BarButton, Room }
+import ./stage { Stage }
+import ./tools { Tools }
 
 pub view Workbench(order: Order) {
   var session = Session(progress.bench(order), order.answer, hints: progress.hints(order))
