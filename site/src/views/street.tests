@@ -5,6 +5,12 @@ with test_tabs
 
 fn captions(tab: BrowserTab) -> List<Text> { tab.texts(css(".order small"))[..3] }
 
+fn middle_red(tab: BrowserTab, id: Str) -> Int {
+  thumbnail = css("a[href$={id}] canvas")
+  box = tab.bounding_box(thumbnail)
+  tab.color_at(thumbnail, box.width / 2.0, box.height / 2.0).r
+}
+
 test "work outlasts a reload, and the street shows how far each order has got" {
   seat = open_order("bistro")
   seat.tab.click("Hint")
@@ -17,6 +23,7 @@ test "work outlasts a reload, and the street shows how far each order has got" {
   seat.tab.click("All orders")
   expect captions(seat.tab) == ["The Snail, with 1 hint", "2 of 17 runs laid", "11 runs"]
   expect seat.tab.texts(css(".tally")) == ["1 of 15 lit"]
+  expect middle_red(seat.tab, "bistro") > 90 and middle_red(seat.tab, "locksmith") < 60
   seat.tab.click("Take the next order")
   expect seat.laid() == "→ ↓"
 }

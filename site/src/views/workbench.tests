@@ -1,5 +1,5 @@
 import test_tabs { css, wait }
-import ./seat { board, open_order }
+import ./seat { Seat, board, open_order }
 
 with test_tabs
 
@@ -157,4 +157,27 @@ test "the sound stays off after a reload" {
   tab.click("Turn sound off")
   tab.reload()
   expect tab.is_visible("Turn sound on")
+}
+
+// A coarse print of the digit at a place, which is the same wherever the same digit is drawn.
+fn digit(seat: Seat, x: F64, y: F64) -> List<Bool> {
+  List.filled_by(25, n => seat.color(x + F64(n % 5 - 2) * 0.04, y + F64(n / 5 - 2) * 0.06).g > 128)
+}
+
+test "the counts that are painted are the puzzle's" {
+  // The columns begin 4, 1, 5, and the rows begin 5, 6, 4.
+  seat = open_order("bistro")
+  (four, five) = (digit(seat, 0.0, -1.0), digit(seat, 2.0, -1.0))
+  expect four != five and digit(seat, 1.0, -1.0) != four
+  expect digit(seat, -1.0, 0.0) == five and digit(seat, -1.0, 2.0) == four
+}
+
+test "pins and glass are painted dark on the back layer, and pale on the front" {
+  seat = open_order("diner")
+  expect seat.color(0.0, 3.2).r > 200 and seat.color(5.22, 5.42).r < 15
+  seat.bend("DRDBLD")
+  expect seat.color(2.0, 0.5).g > 180 and seat.color(2.0, 2.25).g < 15
+
+  // The first row's count is met, and the fourth's isn't.
+  expect seat.color(-1.32, 0.0).g > 80 and seat.color(-1.32, 3.0).g < 40
 }
