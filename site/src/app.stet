@@ -1,4 +1,5 @@
-// Chooses the screen. Its address is only a query, so the site works on any static host.
+// Chooses the screen. Its address is only a query, so the site works in any folder of any host.
+import router
 import site
 import ./rules/catalog
 import ./views/gift { Gift }
@@ -8,12 +9,12 @@ import ./views/workbench { Workbench }
 
 const config = site.Config { base: "./" }
 
-view Page(order: Text = "", room: Text = "", gift: Text = "") at "/" {
-  if catalog.find(order) is some(found) {
+view Page() {
+  if catalog.find(router.query("order") else "") is some(found) {
     <Workbench key={found.id} order={found}/>
-  } else if gift != "" {
-    <Gift key={gift} code={gift}/>
-  } else if room == "studio" {
+  } else if router.query("gift") is some(code) {
+    <Gift key={code} code={code}/>
+  } else if router.query("room") == "studio" {
     <Studio/>
   } else {
     <Street/>
