@@ -1,6 +1,6 @@
 .room {
   display: grid;
-  grid-template: auto minmax(0, 1fr) / minmax(0, 1fr) clamp(19rem, 30vw, 24rem);
+  grid-template: auto minmax(0, 1fr) / minmax(0, 1fr) clamp(22rem, 32vw, 25rem);
   height: 100dvh;
 }
 
