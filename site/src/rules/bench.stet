@@ -96,13 +96,33 @@ pub fn Bench.joint(self, joint: Int) -> Spot? {
   @run(joint - 1)?.to
 }
 
-pub fn Bench.laid(self) -> List<Run> { @runs.filter_map(run => run) }
+pub fn Bench.laid(self) -> List<Run> {
+  claim every run: Run { result.has(run) == @runs.has(run) }
+  claim if @is_whole() {
+    result.size == @runs.size and every index, run in result { @runs[index] == run }
+  }
 
-pub fn Bench.counts(self) -> Counts { tube.count_glowing(@puzzle.grid, @laid()) }
+  @runs.filter_map(run => run)
+}
 
-pub fn Bench.is_whole(self) -> Bool { @runs.all(run => run is not none) }
+pub fn Bench.counts(self) -> Counts {
+  claim result.are_met_by(@puzzle.grid, @laid())
 
-pub fn Bench.is_lit(self) -> Bool { @is_whole() and @counts() == @puzzle.counts }
+  tube.count_glowing(@puzzle.grid, @laid())
+}
+
+pub fn Bench.is_whole(self) -> Bool {
+  claim result == not @runs.has(none)
+
+  @runs.all(run => run is not none)
+}
+
+// A sign lights exactly when its tube is whole and every count is met.
+pub fn Bench.is_lit(self) -> Bool {
+  claim result == (@is_whole() and @puzzle.counts.are_met_by(@puzzle.grid, @laid()))
+
+  @is_whole() and @counts() == @puzzle.counts
+}
 
 // The only spot that two runs ever share is the bend between them.
 pub proof fn no_spot_is_used_twice(bench: Bench, earlier: Int, later: Int, spot: Spot) {

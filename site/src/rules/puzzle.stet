@@ -19,6 +19,7 @@ pub type Puzzle {
 // always fits it.
 pub fn Puzzle.new(shape: Tube, pinned_bends: [Int]) -> Puzzle {
   claim result.grid == shape.grid and result.lengths.size == shape.runs.size
+  claim result.counts.are_met_by(shape.grid, shape.runs)
   claim every index in 0..shape.runs.size { result.allows(index, shape.runs[index]) }
   claim every bend in 1..shape.runs.size {
     (result.pins[bend] is not none) == pinned_bends.has(bend)

@@ -70,6 +70,8 @@ pub fn Run.reversed(self) -> Run { Run { from: @to, to: @from } }
 pub fn Run.is_glowing(self) -> Bool { @from.layer == front and @to.layer == front }
 
 pub fn Run.covers(self, spot: Spot) -> Bool {
+  claim result == passes_through(self, spot.x, spot.y, spot.layer)
+
   is_between(spot.x, @from.x, @to.x)
     and is_between(spot.y, @from.y, @to.y)
     and is_between(spot.layer, @from.layer, @to.layer)
@@ -106,6 +108,12 @@ pub spec fn is_straight(run: Run) -> Bool {
   (dx != 0 and dy == 0 and dz == 0)
     or (dx == 0 and dy != 0 and dz == 0)
     or (dx == 0 and dy == 0 and dz != 0)
+}
+
+pub spec fn passes_through(run: Run, x: Int, y: Int, layer: Int) -> Bool {
+  min(run.from.x, run.to.x) <= x <= max(run.from.x, run.to.x)
+    and min(run.from.y, run.to.y) <= y <= max(run.from.y, run.to.y)
+    and min(run.from.layer, run.to.layer) <= layer <= max(run.from.layer, run.to.layer)
 }
 
 spec fn dot_product(a: Run, b: Run) -> Int {

@@ -123,11 +123,35 @@ pub fn Tube.cropped(self) -> Tube {
 // The number of cells in each row, and in each column, that have tube on their front layer.
 pub data Counts { rows: List<Int>, columns: List<Int> }
 
+// What the counts mean. A cell is counted once, however many runs reach it.
+pub spec fn Counts.are_met_by(self, grid: Grid, runs: [Run]) -> Bool {
+  @rows.size == grid.height
+    and @columns.size == grid.width
+    and (every y in 0..grid.height { @rows[y] == glowing_in_row(grid, runs, y) })
+    and (every x in 0..grid.width { @columns[x] == glowing_in_column(grid, runs, x) })
+}
+
+pub spec fn glowing_in_row(grid: Grid, runs: [Run], y: Int) -> Int {
+  range_list(0, grid.width).count(x => has_glass(runs, x, y, space.front))
+}
+
+pub spec fn glowing_in_column(grid: Grid, runs: [Run], x: Int) -> Int {
+  range_list(0, grid.height).count(y => has_glass(runs, x, y, space.front))
+}
+
+pub spec fn has_glass(runs: [Run], x: Int, y: Int, layer: Int) -> Bool {
+  any run in runs { space.passes_through(run, x, y, layer) }
+}
+
 pub fn glows(runs: [Run], x: Int, y: Int) -> Bool {
+  claim result == has_glass(runs, x, y, space.front)
+
   runs.any(run => run.covers(Spot { x, y, layer: space.front }))
 }
 
 pub fn count_glowing(grid: Grid, runs: [Run]) -> Counts {
+  claim result.are_met_by(grid, runs)
+
   xs = List.filled_by(grid.width, x => x)
   ys = List.filled_by(grid.height, y => y)
   Counts {
