@@ -46,11 +46,20 @@ pub type Tube {
   }
 
 pub fn Tube.new(grid: Grid, start: Spot) -> Tube {
+  claim succeeds == grid.has(start)
+  claim if succeeds {
+    result.grid == grid and result.start == start and result.runs.is_empty()
+  }
+
   if not grid.has(start) { fail Refusal.off_the_grid }
   Tube { grid, start }
 }
 
-pub fn Tube.end(self) -> Spot { @runs.last()?.to else @start }
+pub fn Tube.end(self) -> Spot {
+  claim result == if @runs.is_empty() { @start } else { @runs[@runs.size - 1].to }
+
+  @runs.last()?.to else @start
+}
 
 // Where each run begins, and then where the last one ends.
 pub fn Tube.joints(self) -> List<Spot> {
@@ -62,9 +71,17 @@ pub fn Tube.joints(self) -> List<Spot> {
   [@start] + @runs.map(run => run.to)
 }
 
+pub spec fn Tube.has_room_for(self, run: Run) -> Bool {
+  @grid.has(run.to)
+    and every index, earlier in @runs { go_together(earlier, run, @runs.size - index) }
+}
+
 // Bends the tube at its end, and adds a run.
 pub fn Tube.add(edit self, heading: Heading, length: Int) {
-  claim if fails { identical(self, old self) }
+  spec asked = Run { from: (old self).end(), to: (old self).end().moved(heading, length) }
+  claim succeeds == (length >= 1 and (old self).has_room_for(asked))
+  claim if fails { identical(self, old self) } else { @runs == old @runs + [asked] }
+  claim @grid == old @grid and @start == old @start
 
   if length < 1 { fail Refusal.wrong_length }
   run = Run { from: @end(), to: @end().moved(heading, length) }
@@ -78,7 +95,10 @@ pub fn Tube.add(edit self, heading: Heading, length: Int) {
 
 // Adds one cell, either to the last run or round a new bend.
 pub fn Tube.grow(edit self, heading: Heading) {
-  claim if fails { identical(self, old self) }
+  spec next = (old self).end().moved(heading, 1)
+  claim succeeds == (@grid.has(next) and not has_glass(old @runs, next.x, next.y, next.layer))
+  claim if fails { identical(self, old self) } else { is_one_cell_longer(self, old self) }
+  claim if succeeds { @end() == next }
 
   var grown = self, length = 1
   if @runs.last() is some(last) and last.heading() == heading {
@@ -92,23 +112,68 @@ pub fn Tube.grow(edit self, heading: Heading) {
 
 // Takes one cell off the end.
 pub fn Tube.shrink(edit self) {
+  claim if (old @runs).is_empty() {
+    identical(self, old self)
+  } else {
+    is_one_cell_longer(old self, self)
+  }
+
+  claim never panics
+
   last = @runs.last() else return
   @drop_run()
+  prove @end() == last.from
+  prove if last.length() > 1 and last.heading() is some(heading) {
+    shorter = Run { from: last.from, to: last.from.moved(heading, last.length() - 1) }
+    shorter.heading() == heading
+      and (every spot: Spot {
+        if shorter.covers(spot) { last.covers(spot) }
+      })
+      and @has_room_for(shorter)
+  }
+
   if last.length() > 1 { @repeat(last, last.length() - 1) }
+}
+
+// The two tubes are the same, except that the longer one goes a step further. That's either a new
+// run of 1, or one more step of the last run.
+spec fn is_one_cell_longer(longer: Tube, shorter: Tube) -> Bool {
+  last = longer.runs.last() else return false
+  kept = longer.runs[..longer.runs.size - 1]
+  step = Run { from: shorter.end(), to: last.to }
+  longer.grid == shorter.grid
+    and longer.start == shorter.start
+    and step.length() == 1
+    and last.covers(step.from)
+    and shorter.runs == if last == step { kept } else { kept + [Run { ..last, to: step.from }] }
 }
 
 fn Tube.drop_run(edit self) { _ = @runs.pop() }
 
 // Adds a run that goes the same way as one that's known to fit, and no further.
 fn Tube.repeat(edit self, run: Run, length: Int) {
+  claim run.heading() is some(heading)
+    and @runs
+      == old @runs + [Run { from: (old self).end(), to: (old self).end().moved(heading, length) }]
+  claim @grid == old @grid and @start == old @start
+
   heading = run.heading() else panic("a tube's runs are straight")
   @add(heading, length) catch _ { panic("this run fitted before") }
 }
 
 // The same tube, on the smallest grid that holds it.
 pub fn Tube.cropped(self) -> Tube {
+  claim result.has_the_shape_of(self)
+  claim result.reaches(spot => spot.x == 0)
+    and result.reaches(spot => spot.x == result.grid.width - 1)
+  claim result.reaches(spot => spot.y == 0)
+    and result.reaches(spot => spot.y == result.grid.height - 1)
+
   var low = @start, high = @start
-  for joint in @joints() {
+  for at, joint in @joints() {
+    invariant @reaches(spot => spot.x == low.x) and @reaches(spot => spot.x == high.x)
+    invariant @reaches(spot => spot.y == low.y) and @reaches(spot => spot.y == high.y)
+
     low = Spot { x: min(low.x, joint.x), y: min(low.y, joint.y) }
     high = Spot { x: max(high.x, joint.x), y: max(high.y, joint.y) }
   }
@@ -116,8 +181,37 @@ pub fn Tube.cropped(self) -> Tube {
   grid = Grid { width: high.x - low.x + 1, height: high.y - low.y + 1 }
   start = Spot { ..@start, x: @start.x - low.x, y: @start.y - low.y }
   var cropped = Tube(grid, start) catch _ { panic("the start is one of the joints") }
-  for run in @runs { cropped.repeat(run, run.length()) }
+  for at, run in @runs {
+    invariant cropped.grid == grid and cropped.start == start and cropped.runs.size == at
+    invariant every index in 0..at {
+      is_slid(cropped.runs[index].from, @runs[index].from, -low.x, -low.y)
+        and is_slid(cropped.runs[index].to, @runs[index].to, -low.x, -low.y)
+    }
+
+    cropped.repeat(run, run.length())
+  }
+
   cropped
+}
+
+// One tube is the other, slid across the grid. Nothing is turned, stretched or put on another
+// layer.
+pub spec fn Tube.has_the_shape_of(self, other: Tube) -> Bool {
+  (dx, dy) = (@start.x - other.start.x, @start.y - other.start.y)
+  is_slid(@start, other.start, dx, dy)
+    and @runs.size == other.runs.size
+    and every index, run in @runs {
+      is_slid(run.from, other.runs[index].from, dx, dy)
+        and is_slid(run.to, other.runs[index].to, dx, dy)
+    }
+}
+
+spec fn is_slid(spot: Spot, was: Spot, dx: Int, dy: Int) -> Bool {
+  spot.x == was.x + dx and spot.y == was.y + dy and spot.layer == was.layer
+}
+
+spec fn Tube.reaches(self, is_on_edge: fn(Spot) -> Bool) -> Bool {
+  is_on_edge(@start) or any run in @runs { is_on_edge(run.to) }
 }
 
 // The number of cells in each row, and in each column, that have tube on their front layer.

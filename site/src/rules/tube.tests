@@ -26,3 +26,9 @@ test "a tube grows and shrinks a cell at a time" {
   for _ in 0..3 { shape.shrink() }
   expect shape == tube_of("4x4 0,0 R1")
 }
+
+test "cropping slides a tube into the corner, and leaves each spot on its layer" {
+  expect tube_of("9x9 5,4B L2 F U3 R4").cropped() == tube_of("5x4 2,3B L2 F U3 R4")
+  expect tube_of("9x9 5,4 B").cropped() == tube_of("1x1 0,0 B")
+  expect tube_of("9x9 5,4B").cropped() == tube_of("1x1 0,0B")
+}
