@@ -26,6 +26,14 @@ pub fn Bench.new(take puzzle: Puzzle) -> Bench {
 // Lays runs that were saved. They may have been edited, or saved for an earlier version of the
 // puzzle, so any that break a rule are left out.
 pub fn Bench.restore(puzzle: Puzzle, saved: [Run?]) -> Bench {
+  claim result.puzzle == puzzle
+  claim every index, laid in result.runs { laid is none or saved.get(index) == some(laid) }
+
+  // A saved run is left out only if it couldn't be laid beside those that were kept.
+  claim every index, laid in result.runs {
+    if laid is none and saved.get(index) is some(some(run)) { not result.has_room_for(index, run) }
+  }
+
   var bench = Bench(puzzle)
   for index in 0..puzzle.lengths.size {
     if saved.get(index) is some(some(run)) {
@@ -140,4 +148,9 @@ pub proof fn a_lit_tube_is_unbroken(bench: Bench, index: Int) {
     and (if index > 0 { bench.runs[index - 1]?.to == run.from })
     and (if bench.puzzle.pins[index] is some(pin) { run.from == pin })
     and (if bench.puzzle.pins[index + 1] is some(pin) { run.to == pin })
+}
+
+// A player who comes back finds every run where they left it.
+pub proof fn no_work_is_lost(bench: Bench) {
+  claim Bench.restore(bench.puzzle, bench.runs) == bench
 }

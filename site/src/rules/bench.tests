@@ -56,3 +56,14 @@ test "whatever was saved, only its lawful runs are restored" (junk: List<Run?>) 
   restored = Bench.restore(puzzle, [some(run(0, 1, :right, 3)), some(run(3, 1, :left, 2))] + junk)
   expect restored.runs[0] == run(0, 1, :right, 3) and restored.runs[1] is none
 }
+
+test "the lawful runs after an unlawful one, or after a gap, are restored too" {
+  shape = tube_of(loop_route)
+  var saved = shape.runs.map(it => some(it))
+  saved[1] = run(3, 1, :left, 2)
+  saved[3] = none
+  expect Bench.restore(Puzzle(shape, []), saved).runs
+      .map(it => it?.heading()?.letter else "-")
+      .join("")
+    == "R-L-UF"
+}

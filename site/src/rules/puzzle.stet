@@ -1,4 +1,5 @@
 // What the player is told about a tube, which never includes the direction of a bend.
+import ./design
 import ./space { Grid, Run, Spot, is_straight }
 import ./tube { Counts, Refusal, Tube }
 
@@ -38,6 +39,12 @@ pub fn Puzzle.new(shape: Tube, pinned_bends: [Int]) -> Puzzle {
 }
 
 pub fn Puzzle.pinned_bends(self) -> List<Int> {
+  claim every joint: Int {
+    result.has(joint) == (0 < joint < @lengths.size and @pins[joint] is not none)
+  }
+
+  claim every index, joint in result { index < joint }
+
   var bends = List<Int>()
   for joint in 1..@lengths.size {
     if @pins[joint] is not none { bends.push(joint) }
@@ -90,8 +97,23 @@ const pin_letters = "BCDEFGHIJKLMNOPQRSTUVWXYbcdefghijklmnopqrstuvwxy"
 
 // The ends are A and Z, and the pinned bends take the letters between. Other joints have none.
 pub fn Puzzle.letter(self, joint: Int) -> Text? {
+  claim (result is not none) == (@pins.get(joint) is some(some(_)))
+
   if joint == 0 { return "A" }
   if joint == @lengths.size { return "Z" }
   number = try @pinned_bends().find(joint)
   "{Char(pin_letters[number % pin_letters.size])}"
+}
+
+// The note and the board name a pin by its letter, so two pins mustn't share one. There are enough
+// for the studio's longest sign.
+pub proof fn no_letter_is_used_twice(puzzle: Puzzle, earlier: Int, later: Int) {
+  require 0 <= earlier < later <= puzzle.lengths.size <= design.most_runs
+  claim if puzzle.letter(earlier) is some(letter) { puzzle.letter(later) != letter }
+
+  prove every second in 0..pin_letters.size {
+    every first in 0..second { pin_letters[first] != pin_letters[second] }
+  }
+
+  prove every letter in pin_letters.bytes { 'A' < letter < 128 and letter != 'Z' }
 }

@@ -10,6 +10,10 @@ test "the note lists the runs in order, with the pins between them" {
   expect tab.texts(css(".note p")) == ["42 cells glow. 3 painted black."]
 }
 
+test "each pin on the note has its own letter" {
+  expect open_order("motel").tab.texts(css(".note .pin")) == ["A", "B", "C", "Z"]
+}
+
 test "every cell starts open" {
   seat = open_order("bistro")
   expect seat.cells() == List.filled(5, "ooooooo")
