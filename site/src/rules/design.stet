@@ -36,6 +36,16 @@ pub fn Design.has_fair_length(self) -> Bool { fewest_runs <= @tube.runs.size <= 
 // Runs the setter, which may take seconds. This is none if the sign is too short, too long or too
 // tangled. A link has no pins in it, so it can't bring a puzzle that has two answers.
 pub fn Design.order(self) -> Order? {
+  claim if result is some(made) {
+    made.answer == @tube.cropped()
+      and made.puzzle == setter.set(made.answer)
+      and made.glows == [@glow]
+      and made.title == @shown_title()
+  }
+
+  claim (result is not none) == (@has_fair_length() and setter.set(@tube.cropped()) succeeds)
+  claim if result is some(made) { made.id == "gift {route.write(made.answer)}" }
+
   if not @has_fair_length() { return none }
   answer = @tube.cropped()
   puzzle = setter.set(answer) catch _ { return none }
@@ -48,4 +58,23 @@ pub fn Design.order(self) -> Order? {
     answer,
     puzzle,
   }
+}
+
+// A link carries the tube, the color and the title of any sign that the studio can make.
+pub proof fn a_code_reads_back(sign: Design) {
+  require sign.tube.grid == grid and sign.title.char_count() <= longest_title
+  claim Design.from_code(sign.code()) == sign
+
+  route.a_route_reads_back(sign.tube)
+}
+
+// Progress is saved under an order's id, so only signs of the same shape may share one.
+pub proof fn different_signs_have_different_ids(one: Design, other: Design) {
+  require one.tube.grid == grid and other.tube.grid == grid
+  claim if one.order() is some(a) and other.order() is some(b) and a.id == b.id {
+    one.tube.has_the_shape_of(other.tube)
+  }
+
+  route.a_route_reads_back(one.tube.cropped())
+  route.a_route_reads_back(other.tube.cropped())
 }

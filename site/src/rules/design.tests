@@ -1,3 +1,4 @@
+import ./catalog
 import ./helpers { every_answer, tube_of }
 
 test "a design comes back from its code" (glow: Glow) {
@@ -17,6 +18,10 @@ test "a design's puzzle is cropped to the tube, and has one answer" {
     Design { tube: tube_of("10x10 2,3 R1 B R2 D2 F D1") }.order() else panic("it's a fair sign")
   expect made.answer == tube_of("4x4 0,0 R1 B R2 D2 F D1")
   expect every_answer(made.puzzle) == [made.answer.runs]
+}
+
+test "no order of the shop's could share a save with a friend's sign" {
+  expect not catalog.orders.any(listed => listed.id.starts_with("gift "))
 }
 
 test "a tube that's too short or too long makes no puzzle" {

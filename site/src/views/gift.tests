@@ -37,6 +37,25 @@ test "a friend who opens the link gets the puzzle with its pin, and sees the tit
   expect friend.tab.is_visible("Two sparks")
 }
 
+fn open_gift(tab: BrowserTab, path: Str) -> Seat {
+  sign = Design { tube: tube_of(path) }
+  tab.visit("/?gift={sign.code()}")
+  expect becomes_true(5s, () => tab.count(css(".note")) == 1)
+  Seat { tab, grid: sign.tube.cropped().grid }
+}
+
+test "two friends' signs each keep their own work" {
+  // Both begin with the same run, so either would take the other's save.
+  (hook, step) = ("10x10 0,0 R2 D2 L1", "10x10 0,0 R2 D1 R1")
+  tab = open_blank_tab()
+  open_gift(tab, hook).bend("RD")
+  second = open_gift(tab, step)
+  expect second.laid() == ""
+  second.bend("R")
+  expect open_gift(tab, hook).laid() == "→ ↓"
+  expect open_gift(tab, step).laid() == "→"
+}
+
 test "a sign that's too tangled to check gets no link" {
   set_time_limit(2m)
   tab = switch_on("10x10 0,0" + " R1 D1".repeat(9) + " B" + " L1 U1".repeat(9))
