@@ -168,9 +168,15 @@ pub fn Tube.cropped(self) -> Tube {
     and result.reaches(spot => spot.x == result.grid.width - 1)
   claim result.reaches(spot => spot.y == 0)
     and result.reaches(spot => spot.y == result.grid.height - 1)
+  claim never panics
 
   var low = @start, high = @start
   for at, joint in @joints() {
+    invariant every spot in @joints()[..at] {
+      low.x <= spot.x <= high.x and low.y <= spot.y <= high.y
+    }
+
+    invariant low.x <= @start.x <= high.x and low.y <= @start.y <= high.y
     invariant @reaches(spot => spot.x == low.x) and @reaches(spot => spot.x == high.x)
     invariant @reaches(spot => spot.y == low.y) and @reaches(spot => spot.y == high.y)
 
@@ -188,6 +194,26 @@ pub fn Tube.cropped(self) -> Tube {
         and is_slid(cropped.runs[index].to, @runs[index].to, -low.x, -low.y)
     }
 
+    spec slid = Run {
+      from: cropped.end(),
+      to: Spot { ..run.to, x: run.to.x - low.x, y: run.to.y - low.y },
+    }
+
+    prove is_slid(slid.from, run.from, -low.x, -low.y)
+    prove run.heading() is some(heading) and slid.from.moved(heading, run.length()) == slid.to
+    prove every index in 0..at { go_together(cropped.runs[index], slid, at - index) } by {
+      sliding_keeps_the_rules(
+        @runs[index],
+        run,
+        cropped.runs[index],
+        slid,
+        -low.x,
+        -low.y,
+        at - index,
+      )
+    }
+
+    prove cropped.has_room_for(slid)
     cropped.repeat(run, run.length())
   }
 
@@ -208,6 +234,21 @@ pub spec fn Tube.has_the_shape_of(self, other: Tube) -> Bool {
 
 spec fn is_slid(spot: Spot, was: Spot, dx: Int, dy: Int) -> Bool {
   spot.x == was.x + dx and spot.y == was.y + dy and spot.layer == was.layer
+}
+
+proof fn sliding_keeps_the_rules(
+  a: Run,
+  b: Run,
+  slid_a: Run,
+  slid_b: Run,
+  dx: Int,
+  dy: Int,
+  gap: Int,
+) {
+  require is_slid(slid_a.from, a.from, dx, dy) and is_slid(slid_a.to, a.to, dx, dy)
+  require is_slid(slid_b.from, b.from, dx, dy) and is_slid(slid_b.to, b.to, dx, dy)
+  require go_together(a, b, gap)
+  claim go_together(slid_a, slid_b, gap)
 }
 
 spec fn Tube.reaches(self, is_on_edge: fn(Spot) -> Bool) -> Bool {
