@@ -24,6 +24,15 @@ test "no order of the shop's could share a save with a friend's sign" {
   expect not catalog.orders.any(listed => listed.id.starts_with("gift "))
 }
 
+test "the shortest and the longest signs that are allowed both make puzzles" {
+  longest = tube_of(
+    "10x10 6,6 D2 R3 B D1 L2 U1 L3 U1 L3 U3 R2 D2 L1 F L2 U1 R3 U3 R3 U2 R2 D5 L2 B U2 R1 "
+      + "U2 L2 D2 L3 F U2 R1 B U1 R2 F L4 B L1 D1 F D3 B D3 F R2 D1"
+  )
+  expect Design { tube: longest }.order()?.puzzle.lengths.size == 48
+  expect Design { tube: tube_of("10x10 2,3 R1 D1 R1") }.order()?.puzzle.lengths.size == 3
+}
+
 test "a tube that's too short or too long makes no puzzle" {
   expect Design { tube: tube_of("10x10 2,3 R1 D1") }.order() is none
   zigzag = " D1 R1 U1 R1".repeat(4) + " D2 L1" + " D1 L1 U1 L1".repeat(4)

@@ -1,5 +1,6 @@
 import random
 import ./bench { Bench }
+import ./design
 import ./puzzle { Puzzle }
 import ./route
 import ./space { Grid, Heading, Run, Spot }
@@ -17,6 +18,24 @@ pub fn random_tube(seed: Int, most_runs: Int) -> Tube {
   while shape.runs.is_empty() or (shape.runs.size < most_runs and tries < 100) {
     tries += 1
     shape.add(Heading.all[rng.below(6)], rng.between(1, 3)) catch _ { continue }
+  }
+
+  shape
+}
+
+// A tube of up to 48 runs on the studio's grid. It backs out of dead ends, so it's usually that
+// long.
+pub fn random_sign(seed: Int) -> Tube {
+  var rng = random.new(seed)
+  start = Spot { x: rng.below(10), y: rng.below(10), layer: rng.below(2) }
+  var shape = Tube(design.grid, start) catch _ { panic("the start is on the grid") }
+  for tries in 1..=3000 {
+    if shape.runs.size == design.most_runs { break }
+    if tries % 20 == 0 {
+      for _ in 0..3 { shape.shrink() }
+    }
+
+    shape.add(Heading.all[rng.below(6)], rng.between(1, 5)) catch _ { continue }
   }
 
   shape

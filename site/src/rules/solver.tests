@@ -1,9 +1,11 @@
 import ./helpers { every_answer, random_tube, tube_of }
+import ./model
 
 test "a rival is found exactly when the slow search finds one" (seed: Int, pinned: List<u8>) {
   shape = random_tube(seed, 10)
   puzzle = Puzzle(shape, pinned.map(bend => Int(bend)))
   rivals = every_answer(puzzle).filter(answer => answer != shape.runs)
+  expect model.count_answers(shape, puzzle.pinned_bends()) == min(rivals.size + 1, 2)
   var budget = 1_000_000
   match find_rival(puzzle, shape.runs, edit budget) {
     some(rival) => expect rivals.has(rival)
