@@ -154,3 +154,16 @@ pub proof fn a_lit_tube_is_unbroken(bench: Bench, index: Int) {
 pub proof fn no_work_is_lost(bench: Bench) {
   claim Bench.restore(bench.puzzle, bench.runs) == bench
 }
+
+// The tubes that light a sign are just the puzzle's answers.
+pub proof fn only_an_answer_lights(bench: Bench) {
+  require bench.is_whole()
+  claim bench.is_lit() == bench.puzzle.is_answer(bench.laid())
+}
+
+// The bench never stands in the way of an answer, whatever order its runs are laid in.
+pub proof fn an_answer_can_be_laid(bench: Bench, answer: [Run], index: Int) {
+  require bench.puzzle.is_answer(answer) and 0 <= index < answer.size
+  require every other, laid in bench.runs { laid is none or laid == answer[other] }
+  claim bench.has_room_for(index, answer[index])
+}

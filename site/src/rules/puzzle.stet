@@ -1,7 +1,7 @@
 // What the player is told about a tube, which never includes the direction of a bend.
 import ./design
 import ./space { Grid, Run, Spot, is_straight }
-import ./tube { Counts, Refusal, Tube }
+import ./tube { Counts, Refusal, Tube, go_together }
 
 // Run number i, counting from 0, goes from joint i to joint i + 1. So the first and last joints are
 // the tube's ends, and the others are its bends.
@@ -22,6 +22,7 @@ pub fn Puzzle.new(shape: Tube, pinned_bends: [Int]) -> Puzzle {
   claim result.grid == shape.grid and result.lengths.size == shape.runs.size
   claim result.counts.are_met_by(shape.grid, shape.runs)
   claim every index in 0..shape.runs.size { result.allows(index, shape.runs[index]) }
+  claim result.is_answer(shape.runs)
   claim every bend in 1..shape.runs.size {
     (result.pins[bend] is not none) == pinned_bends.has(bend)
   }
@@ -51,6 +52,38 @@ pub fn Puzzle.pinned_bends(self) -> List<Int> {
   }
 
   bends
+}
+
+// An answer is a whole tube that keeps rules 1 to 4, and meets every count.
+pub spec fn Puzzle.is_answer(self, runs: [Run]) -> Bool { @is_answer_with(@pins, runs) }
+
+// The same, if the puzzle had these pins in place of its own.
+pub spec fn Puzzle.is_answer_with(self, pins: [Spot?], runs: [Run]) -> Bool {
+  runs.size == @lengths.size
+    and @follows_the_note(runs)
+    and meets_pins(runs, pins)
+    and @counts.are_met_by(@grid, runs)
+}
+
+// These could be the tube's first runs, if it weren't for the pins and the counts.
+pub spec fn Puzzle.follows_the_note(self, runs: [Run]) -> Bool {
+  runs.size <= @lengths.size
+    and (every index, run in runs {
+      @grid.has(run.from)
+        and @grid.has(run.to)
+        and is_straight(run)
+        and run.length() == @lengths[index]
+    })
+    and every later in 0..runs.size {
+      every earlier in 0..later { go_together(runs[earlier], runs[later], later - earlier) }
+    }
+}
+
+pub spec fn meets_pins(runs: [Run], pins: [Spot?]) -> Bool {
+  runs.size < pins.size and every index, run in runs {
+    (if pins[index] is some(pin) { run.from == pin })
+      and (if pins[index + 1] is some(pin) { run.to == pin })
+  }
 }
 
 // The rules for one run, whatever other runs are in place.
