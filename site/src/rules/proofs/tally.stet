@@ -1,0 +1,135 @@
+// What the search's running counts mean.
+part of solver
+
+spec fn is_marked(marks: [Bool], grid: Grid, x: Int, y: Int, layer: Int) -> Bool {
+  opaque
+  marks.get((y * grid.width + x) * 2 + layer) == true
+}
+
+spec fn marked_in_row(marks: [Bool], grid: Grid, y: Int) -> Int {
+  range_list(0, grid.width).count(x => is_marked(marks, grid, x, y, space.front))
+}
+
+spec fn marked_in_column(marks: [Bool], grid: Grid, x: Int) -> Int {
+  range_list(0, grid.height).count(y => is_marked(marks, grid, x, y, space.front))
+}
+
+// Each row and column has its count left, less the cells that are marked in it.
+spec fn is_tally(puzzle: Puzzle, marks: [Bool], rows_left: [Int], columns_left: [Int]) -> Bool {
+  (grid, counts) = (puzzle.grid, puzzle.counts)
+  marks.size == grid.width * grid.height * 2
+    and rows_left.size == grid.height
+    and counts.rows.size == grid.height
+    and columns_left.size == grid.width
+    and counts.columns.size == grid.width
+    and (every y in 0..grid.height {
+      rows_left[y] == counts.rows[y] - marked_in_row(marks, grid, y)
+    })
+    and (every x in 0..grid.width {
+      columns_left[x] == counts.columns[x] - marked_in_column(marks, grid, x)
+    })
+    and rows_left.sum() == columns_left.sum()
+}
+
+spec fn is_marked_at(before: [Bool], after: [Bool], grid: Grid, spot: Spot, mark: Bool) -> Bool {
+  every x in 0..grid.width {
+    every y in 0..grid.height {
+      every layer in 0..2 {
+        is_marked(after, grid, x, y, layer)
+          == if x == spot.x and y == spot.y and layer == spot.layer {
+            mark
+          } else {
+            is_marked(before, grid, x, y, layer)
+          }
+      }
+    }
+  }
+}
+
+proof fn each_spot_has_its_own_place(grid: Grid, spot: Spot, x: Int, y: Int, layer: Int) {
+  require grid.has(spot) and 0 <= x < grid.width and 0 <= y < grid.height and 0 <= layer < 2
+  claim 0 <= (y * grid.width + x) * 2 + layer < grid.width * grid.height * 2
+  claim ((y * grid.width + x) * 2 + layer == (spot.y * grid.width + spot.x) * 2 + spot.layer)
+    == (x == spot.x and y == spot.y and layer == spot.layer)
+}
+
+proof fn one_mark_changes(before: [Bool], after: [Bool], grid: Grid, spot: Spot, mark: Bool) {
+  require grid.has(spot) and before.size == grid.width * grid.height * 2
+  require 0 <= (spot.y * grid.width + spot.x) * 2 + spot.layer < before.size
+  require after == before.with_item_at((spot.y * grid.width + spot.x) * 2 + spot.layer, mark)
+  claim is_marked_at(before, after, grid, spot, mark)
+
+  prove every x in 0..grid.width {
+    every y in 0..grid.height {
+      every layer in 0..2 {
+        is_marked(after, grid, x, y, layer)
+          == if x == spot.x and y == spot.y and layer == spot.layer {
+            mark
+          } else {
+            is_marked(before, grid, x, y, layer)
+          }
+      }
+    }
+  } by {
+    each_spot_has_its_own_place(grid, spot, x, y, layer)
+  }
+}
+
+proof fn one_mark_is_counted_once(
+  before: [Bool],
+  after: [Bool],
+  grid: Grid,
+  spot: Spot,
+  change: Int,
+) {
+  require grid.has(spot) and is_marked_at(before, after, grid, spot, change > 0)
+  require change == if is_marked(before, grid, spot.x, spot.y, spot.layer) { -1 } else { 1 }
+  claim every y in 0..grid.height {
+    marked_in_row(after, grid, y)
+      == marked_in_row(before, grid, y)
+        + if y == spot.y and spot.layer == space.front { change } else { 0 }
+  } by {
+    count_differs_at(
+      range_list(0, grid.width),
+      spot.x,
+      x => is_marked(before, grid, x, y, space.front),
+      x => is_marked(after, grid, x, y, space.front),
+    )
+  }
+
+  claim every x in 0..grid.width {
+    marked_in_column(after, grid, x)
+      == marked_in_column(before, grid, x)
+        + if x == spot.x and spot.layer == space.front { change } else { 0 }
+  } by {
+    count_differs_at(
+      range_list(0, grid.height),
+      spot.y,
+      y => is_marked(before, grid, x, y, space.front),
+      y => is_marked(after, grid, x, y, space.front),
+    )
+  }
+}
+
+// The rows and the columns count the same cells.
+proof fn rows_and_columns_agree(counts: Counts, grid: Grid, runs: [Run]) {
+  require counts.are_met_by(grid, runs)
+  claim counts.rows.sum() == counts.columns.sum()
+
+  (xs, ys) = (range_list(0, grid.width), range_list(0, grid.height))
+  sum_by_rows_or_columns(
+    ys,
+    xs,
+    (y, x) => Int(has_glass(runs, x, y, space.front)),
+    y => glowing_in_row(grid, runs, y),
+    x => glowing_in_column(grid, runs, x),
+  )
+  prove counts.rows == ys.map(y => glowing_in_row(grid, runs, y))
+  prove counts.columns == xs.map(x => glowing_in_column(grid, runs, x))
+}
+
+spec fn Search.spots_left(self) -> Int { @rows_left.sum() + @dark_left }
+
+spec fn Search.has_the_task_of(self, other: Search) -> Bool {
+  @puzzle == other.puzzle and @known == other.known and @goals == other.goals
+}
