@@ -1,5 +1,6 @@
 // A sign that a player has made, and the code that carries it in a link.
 import codec
+import ./bench { Bench, only_an_answer_lights }
 import ./order { Glow, Order }
 import ./route
 import ./setter
@@ -77,4 +78,15 @@ pub proof fn different_signs_have_different_ids(one: Design, other: Design) {
 
   route.a_route_reads_back(one.tube.cropped())
   route.a_route_reads_back(other.tube.cropped())
+}
+
+// A friend is set the shape that was drawn, and no other shape will light it.
+pub proof fn only_the_drawn_shape_lights(sign: Design, bench: Bench) {
+  require sign.tube.grid == grid and sign.title.char_count() <= longest_title and bench.is_whole()
+  claim if Design.from_code(sign.code())?.order() is some(made) and bench.puzzle == made.puzzle {
+    made.answer.has_the_shape_of(sign.tube) and bench.is_lit() == (bench.laid() == made.answer.runs)
+  }
+
+  a_code_reads_back(sign)
+  only_an_answer_lights(bench)
 }

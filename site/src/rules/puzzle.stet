@@ -20,10 +20,8 @@ pub type Puzzle {
 // Makes the puzzle that has the tube's two ends fixed, and also the bends that are listed. The tube
 // always fits it.
 pub fn Puzzle.new(shape: Tube, pinned_bends: [Int]) -> Puzzle {
-  claim result.grid == shape.grid and result.lengths.size == shape.runs.size
-  claim result.counts.are_met_by(shape.grid, shape.runs)
+  claim result.is_made_from(shape)
   claim every index in 0..shape.runs.size { result.allows(index, shape.runs[index]) }
-  claim result.is_answer(shape.runs)
   claim every bend in 1..shape.runs.size {
     (result.pins[bend] is not none) == pinned_bends.has(bend)
   }
@@ -53,6 +51,11 @@ pub fn Puzzle.pinned_bends(self) -> List<Int> {
   }
 
   bends
+}
+
+// The puzzle has the tube's grid, and its lengths, counts and pins are all the tube's own.
+pub spec fn Puzzle.is_made_from(self, shape: Tube) -> Bool {
+  @grid == shape.grid and @is_answer(shape.runs)
 }
 
 // An answer is a whole tube that keeps rules 1 to 4, and meets every count.
