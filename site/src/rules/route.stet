@@ -101,9 +101,9 @@ pub fn write(shape: Tube) -> Text {
   text
 }
 
-pub spec fn fits(grid: Grid) -> Bool { grid.width <= largest_side and grid.height <= largest_side }
+spec fn fits(grid: Grid) -> Bool { grid.width <= largest_side and grid.height <= largest_side }
 
-pub spec fn is_route_of(text: [u8], shape: Tube) -> Bool {
+spec fn is_route_of(text: [u8], shape: Tube) -> Bool {
   text.word_list() == [size_word(shape.grid), start_word(shape.start)] + shape.runs.map(run_word)
 }
 

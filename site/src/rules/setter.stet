@@ -1,11 +1,10 @@
 // Turns a tube into a puzzle that has one answer, and no pin that it could do without.
 import ./puzzle { Puzzle }
 import ./solver
+import ./space { Run }
 import ./tube { Tube }
 
 part proofs/pins
-
-import ./space { Run }
 
 // With every bend pinned there's just one answer. Each pin is then pulled out in turn, and put back
 // only if that lets a second answer in. Pulling out later pins can't shut that answer out again, so
@@ -42,7 +41,6 @@ pub fn set(shape: Tube, budget: Int = 10_000_000) -> Puzzle {
     proof only_one_pin_differs(puzzle, looser, shape, bend)
     if solver.find_rival(looser, shape.runs, edit tries_left) is some(rival) {
       prove puzzle.is_answer_with(puzzle.pins.with_item_at(bend, none), rival)
-      prove needs_pin(puzzle, bend, shape.runs)
     } else {
       prove every earlier in 1..bend {
         if needs_pin(puzzle, earlier, shape.runs) { needs_pin(looser, earlier, shape.runs) }
@@ -57,7 +55,7 @@ pub fn set(shape: Tube, budget: Int = 10_000_000) -> Puzzle {
   puzzle
 }
 
-pub spec fn has_one_answer(puzzle: Puzzle, answer: [Run]) -> Bool {
+spec fn has_one_answer(puzzle: Puzzle, answer: [Run]) -> Bool {
   every runs: List<Run> { puzzle.is_answer(runs) == (runs == answer) }
 }
 

@@ -26,10 +26,6 @@ pub fn find_rival(puzzle: Puzzle, known: [Run], edit budget: Int) -> List<Run>? 
   prove search.has_counted_its_path()
   proof search.an_answer_passes_no_count(known)
   is_found = search.extend(start, none)
-  prove every answer: List<Run> {
-    if puzzle.is_answer(answer) and answer != known { is_rival(puzzle, known, [], answer) }
-  }
-
   budget = search.budget
   if is_found { search.path } else { none }
 }
@@ -115,7 +111,6 @@ fn Search.extend(edit self, from: Spot, last_axis: Axis?) -> Bool {
   length = @puzzle.lengths[@path.size]
   goal = @goals[@path.size + 1]
   for tried, heading in Heading.all {
-    invariant @has_the_task_of(old self) and @path == old @path and @has_counted_its_path()
     invariant every answer: List<Run> {
       if is_rival(@puzzle, @known, @path, answer) {
         not takes_one_of(Heading.all[..tried], answer, @path.size)
@@ -166,14 +161,9 @@ fn Search.has_room(self, from: Spot, heading: Heading, length: Int) -> Bool {
       Run { from, to: from.moved(heading, step - 1) },
       false,
     )
-    invariant @has_cells_for(Run { from, to: from.moved(heading, step - 1) })
 
     spot = from.moved(heading, step)
     prove @puzzle.grid.has(spot) and steps_on(run, spot.x, spot.y, spot.layer)
-    prove @is_taken.get((spot.y * @puzzle.grid.width + spot.x) * 2 + spot.layer) is some(mark)
-        and mark == is_marked(@is_taken, @puzzle.grid, spot.x, spot.y, spot.layer) by {
-      each_spot_has_its_own_place(@puzzle.grid, spot, spot.x, spot.y, spot.layer)
-    }
 
     if @is_taken[@place(spot)] { return false }
     if spot.layer == space.front and (@rows_left[spot.y] == 0 or @columns_left[spot.x] == 0) {
@@ -208,6 +198,7 @@ fn Search.lift(edit self, from: Spot, heading: Heading, length: Int) {
   @count_run(from, heading, length, -1)
 }
 
+// Counts every spot of a run but the first, which belongs to the run before it.
 fn Search.count_run(edit self, from: Spot, heading: Heading, length: Int, change: Int) {
   spec run = Run { from, to: from.moved(heading, length) }
   proved require @fits(from, heading, length) and (change == 1 or change == -1)
@@ -216,9 +207,7 @@ fn Search.count_run(edit self, from: Spot, heading: Heading, length: Int, change
   claim @spots_left() == (old self).spots_left() - change * length
 
   for step in 1..=length {
-    invariant @has_the_task_of(old self) and @path == old @path
     invariant @has_counted(old self, Run { from, to: from.moved(heading, step - 1) }, change)
-    invariant @spots_left() == (old self).spots_left() - change * (step - 1)
 
     spec spot = from.moved(heading, step)
     prove @puzzle.grid.has(spot) and steps_on(run, spot.x, spot.y, spot.layer)
@@ -248,7 +237,6 @@ fn Search.count(edit self, spot: Spot, change: Int) {
   claim @has_the_task_of(old self) and @path == old @path
 
   @is_taken[@place(spot)] = change > 0
-  proof one_mark_changes(old @is_taken, @is_taken, @puzzle.grid, spot, change > 0)
   proof one_mark_is_counted_once(old @is_taken, @is_taken, @puzzle.grid, spot, change)
   if spot.layer == space.back {
     @dark_left -= change

@@ -32,10 +32,4 @@ proof fn a_needed_pin_stays_needed(
 ) {
   require is_freed(puzzle, looser, freed) and needs_pin(puzzle, pinned, answer)
   claim needs_pin(looser, pinned, answer)
-
-  prove every rival: List<Run> {
-    if puzzle.is_answer_with(puzzle.pins.with_item_at(pinned, none), rival) {
-      looser.is_answer_with(looser.pins.with_item_at(pinned, none), rival)
-    }
-  }
 }

@@ -1,3 +1,4 @@
+// Text that's joined by spaces splits back into the same words.
 part of route
 
 spec fn is_word(word: [u8]) -> Bool {
@@ -15,15 +16,8 @@ proof fn a_word_is_added(text: [u8], word: [u8]) {
   decreases text.size
 
   start = text.word_start(0)
-  whole = text + " " + word
   if start < text.size {
     end = text.word_end(start + 1)
-    prove whole.word_start(0) == start
-    prove whole.word_end(start + 1) == end
-    prove whole[end..] == text[end..] + " " + word
     a_word_is_added(text[end..], word)
-  } else {
-    prove whole.word_start(0) == text.size + 1
-    prove whole.word_end(text.size + 2) == whole.size
   }
 }

@@ -96,7 +96,59 @@ spec fn ends_at(puzzle: Puzzle, path: [Run], end: Spot, last_axis: Axis?) -> Boo
   }
 }
 
+spec fn Search.fits(self, from: Spot, heading: Heading, length: Int) -> Bool {
+  @puzzle.grid.has(from)
+    and 1 <= length <= max(@puzzle.grid.width, @puzzle.grid.height)
+    and @puzzle.grid.has(from.moved(heading, length))
+}
+
+// A run can take several cells only from the row or the column that it ends in.
+spec fn Search.has_counted(self, before: Search, run: Run, change: Int) -> Bool {
+  marks_steps(@is_taken, @puzzle.grid, run, change > 0)
+    and differ_only_on(before.is_taken, @is_taken, @puzzle.grid, run)
+    and (every y, left in @rows_left {
+      (y == run.from.y == run.to.y)
+        or before.rows_left.get(y)
+          == left + if steps_on(run, run.to.x, y, space.front) { change } else { 0 }
+    })
+    and every x, left in @columns_left {
+      (x == run.from.x == run.to.x)
+        or before.columns_left.get(x)
+          == left + if steps_on(run, x, run.to.y, space.front) { change } else { 0 }
+    }
+}
+
 // What's found is an answer.
+
+// A lawful run's steps are all new spots, and they're all that it adds.
+proof fn a_run_adds_its_steps(puzzle: Puzzle, path: [Run], run: Run) {
+  require puzzle.follows_the_note(path + [run]) and meets_pins(path + [run], puzzle.pins)
+  claim puzzle.follows_the_note(path) and meets_pins(path, puzzle.pins)
+  claim puzzle.pins[0] is some(start) and every x in 0..puzzle.grid.width {
+    every y in 0..puzzle.grid.height {
+      every layer in 0..2 {
+        was_taken = is_at(start, x, y, layer) or has_glass(path, x, y, layer)
+        if steps_on(run, x, y, layer) {
+          not was_taken and has_glass(path + [run], x, y, layer)
+        } else {
+          was_taken == (is_at(start, x, y, layer) or has_glass(path + [run], x, y, layer))
+        }
+      }
+    }
+  }
+
+  prove every x in 0..puzzle.grid.width {
+    every y in 0..puzzle.grid.height {
+      every layer in 0..2 {
+        if steps_on(run, x, y, layer) { not has_glass(path, x, y, layer) }
+      }
+    }
+  }
+
+  if path.size > 0 {
+    prove has_glass(path, run.from.x, run.from.y, run.from.layer)
+  }
+}
 
 proof fn Search.a_free_run_is_lawful(self, run: Run, heading: Heading, last_axis: Axis?) {
   require @has_counted_its_path() and ends_at(@puzzle, @path, run.from, last_axis)
@@ -130,9 +182,6 @@ proof fn Search.a_whole_path_is_an_answer(self) {
   claim @puzzle.is_answer(@path)
 
   @marks_are_glass()
-  prove @rows_left.sum() == 0
-  prove every left in @rows_left { left == 0 }
-  prove every left in @columns_left { left == 0 }
 }
 
 proof fn Search.marks_are_glass(self) {
@@ -148,6 +197,7 @@ proof fn Search.marks_are_glass(self) {
   prove @puzzle.pins[0] is some(start) and passes_through(@path[0], start.x, start.y, start.layer)
 }
 
+// Laying a run and lifting it again leaves every count as it was.
 proof fn Search.one_path_has_one_tally(self, other: Search) {
   require @has_counted_its_path() and other.has_counted_its_path()
   require @puzzle == other.puzzle and @path == other.path
@@ -172,10 +222,7 @@ proof fn an_answer_is_within_reach(puzzle: Puzzle, goals: [Goal], answer: [Run],
   claim distance(answer[index].to, goals[index + 1].spot) <= goals[index + 1].reach
   decreases answer.size - index
 
-  if index + 1 < answer.size {
-    an_answer_is_within_reach(puzzle, goals, answer, index + 1)
-    prove go_together(answer[index], answer[index + 1], 1)
-  }
+  if index + 1 < answer.size { an_answer_is_within_reach(puzzle, goals, answer, index + 1) }
 }
 
 // The search's marks are all on this answer, so it has passed no count. And where the answer lights
@@ -193,7 +240,6 @@ proof fn Search.an_answer_has_its_cells(self, answer: [Run], x: Int, y: Int) {
   }
 
   grid = @puzzle.grid
-  prove @puzzle.pins[0] is some(start) and passes_through(answer[0], start.x, start.y, start.layer)
   prove every a in 0..grid.width {
     every b in 0..grid.height {
       if is_marked(@is_taken, grid, a, b, space.front) { has_glass(answer, a, b, space.front) }
@@ -223,6 +269,7 @@ proof fn fewer_are_counted(size: Int, at: Int, narrow: fn(Int) -> Bool, wide: fn
     <= range_list(0, size).count(wide)
 }
 
+// An answer's next run passes each test that the search makes before it lays one.
 proof fn Search.an_answer_goes_on(
   self,
   answer: [Run],
@@ -290,7 +337,6 @@ proof fn Search.an_answer_passes_no_count(self, answer: [Run]) {
   if @path.size > 0 {
     @marks_are_glass()
     the_rest_lights_few_cells(@puzzle, answer, @path.size)
-    prove answer[..@path.size] == @path
     prove @rows_left == range_list(0, grid.height)
       .map(y => glowing_in_row(grid, answer, y) - glowing_in_row(grid, @path, y))
     prove @rows_left.sum() == glowing(grid, answer) - glowing(grid, @path)
@@ -311,14 +357,9 @@ proof fn the_rest_lights_few_cells(puzzle: Puzzle, answer: [Run], laid: Int) {
     the_rest_lights_few_cells(puzzle, answer, laid + 1)
     run = answer[laid]
     prove go_together(answer[laid - 1], run, 1)
-    prove passes_through(answer[..laid][laid - 1], run.from.x, run.from.y, run.from.layer)
     if run.heading() is some(heading) {
       a_step_lights_one_cell_at_most(puzzle.grid, answer[..laid], run, heading, run.length())
     }
-
-    prove answer[..laid + 1] == answer[..laid] + [run]
-  } else {
-    prove answer[..laid] == answer
   }
 }
 
@@ -365,9 +406,6 @@ proof fn one_more_spot(grid: Grid, before: [Run], after: [Run], spot: Spot) {
     x => has_glass(before, x, spot.y, space.front),
     x => has_glass(after, x, spot.y, space.front),
   )
-  prove every y in 0..grid.height {
-    y == spot.y or glowing_in_row(grid, after, y) == glowing_in_row(grid, before, y)
-  }
 
   sum_differs_at(
     range_list(0, grid.height),
@@ -375,68 +413,6 @@ proof fn one_more_spot(grid: Grid, before: [Run], after: [Run], spot: Spot) {
     y => glowing_in_row(grid, before, y),
     y => glowing_in_row(grid, after, y),
   )
-}
-
-spec fn Search.fits(self, from: Spot, heading: Heading, length: Int) -> Bool {
-  @puzzle.grid.has(from)
-    and 1 <= length <= max(@puzzle.grid.width, @puzzle.grid.height)
-    and @puzzle.grid.has(from.moved(heading, length))
-}
-
-// A run can take several cells only from the row or the column that it ends in.
-spec fn Search.has_counted(self, before: Search, run: Run, change: Int) -> Bool {
-  marks_steps(@is_taken, @puzzle.grid, run, change > 0)
-    and differ_only_on(before.is_taken, @is_taken, @puzzle.grid, run)
-    and (every y, left in @rows_left {
-      (y == run.from.y == run.to.y)
-        or before.rows_left.get(y)
-          == left + if steps_on(run, run.to.x, y, space.front) { change } else { 0 }
-    })
-    and every x, left in @columns_left {
-      (x == run.from.x == run.to.x)
-        or before.columns_left.get(x)
-          == left + if steps_on(run, x, run.to.y, space.front) { change } else { 0 }
-    }
-}
-
-// A lawful run's steps are all new spots, and they're all that it adds.
-proof fn a_run_adds_its_steps(puzzle: Puzzle, path: [Run], run: Run) {
-  require puzzle.follows_the_note(path + [run]) and meets_pins(path + [run], puzzle.pins)
-  claim puzzle.follows_the_note(path) and meets_pins(path, puzzle.pins)
-  claim puzzle.pins[0] is some(start) and every x in 0..puzzle.grid.width {
-    every y in 0..puzzle.grid.height {
-      every layer in 0..2 {
-        was_taken = is_at(start, x, y, layer) or has_glass(path, x, y, layer)
-        if steps_on(run, x, y, layer) {
-          not was_taken and has_glass(path + [run], x, y, layer)
-        } else {
-          was_taken == (is_at(start, x, y, layer) or has_glass(path + [run], x, y, layer))
-        }
-      }
-    }
-  }
-
-  prove (path + [run])[path.size] == run
-  prove every index, earlier in path {
-    (path + [run])[index] == earlier and go_together(earlier, run, path.size - index)
-  }
-
-  prove every x in 0..puzzle.grid.width {
-    every y in 0..puzzle.grid.height {
-      every layer in 0..2 {
-        if steps_on(run, x, y, layer) { not has_glass(path, x, y, layer) }
-      }
-    }
-  } by {
-    spot = Spot { x, y, layer }
-    prove run.covers(spot)
-    prove every earlier in path { not earlier.covers(spot) }
-  }
-
-  if path.size > 0 {
-    prove has_glass(path, run.from.x, run.from.y, run.from.layer)
-    prove has_glass(path, path[0].from.x, path[0].from.y, path[0].from.layer)
-  }
 }
 
 spec fn takes_one_of(headings: [Heading], answer: [Run], index: Int) -> Bool {

@@ -46,35 +46,6 @@ spec fn is_marked_at(before: [Bool], after: [Bool], grid: Grid, spot: Spot, mark
   }
 }
 
-proof fn each_spot_has_its_own_place(grid: Grid, spot: Spot, x: Int, y: Int, layer: Int) {
-  require grid.has(spot) and 0 <= x < grid.width and 0 <= y < grid.height and 0 <= layer < 2
-  claim 0 <= (y * grid.width + x) * 2 + layer < grid.width * grid.height * 2
-  claim ((y * grid.width + x) * 2 + layer == (spot.y * grid.width + spot.x) * 2 + spot.layer)
-    == (x == spot.x and y == spot.y and layer == spot.layer)
-}
-
-proof fn one_mark_changes(before: [Bool], after: [Bool], grid: Grid, spot: Spot, mark: Bool) {
-  require grid.has(spot) and before.size == grid.width * grid.height * 2
-  require 0 <= (spot.y * grid.width + spot.x) * 2 + spot.layer < before.size
-  require after == before.with_item_at((spot.y * grid.width + spot.x) * 2 + spot.layer, mark)
-  claim is_marked_at(before, after, grid, spot, mark)
-
-  prove every x in 0..grid.width {
-    every y in 0..grid.height {
-      every layer in 0..2 {
-        is_marked(after, grid, x, y, layer)
-          == if x == spot.x and y == spot.y and layer == spot.layer {
-            mark
-          } else {
-            is_marked(before, grid, x, y, layer)
-          }
-      }
-    }
-  } by {
-    each_spot_has_its_own_place(grid, spot, x, y, layer)
-  }
-}
-
 proof fn one_mark_is_counted_once(
   before: [Bool],
   after: [Bool],
@@ -124,7 +95,6 @@ proof fn rows_and_columns_agree(counts: Counts, grid: Grid, runs: [Run]) {
     y => glowing_in_row(grid, runs, y),
     x => glowing_in_column(grid, runs, x),
   )
-  prove counts.rows == ys.map(y => glowing_in_row(grid, runs, y))
   prove counts.columns == xs.map(x => glowing_in_column(grid, runs, x))
 }
 
