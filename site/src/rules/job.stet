@@ -13,6 +13,8 @@ pub type Hand =
   | placing(index: Int, at: Spot)  // A run from the middle is waiting for a spot to start from.
 
 pub type Job { pub readonly bench: Bench, pub readonly hand: Hand }
+  // No move changes the puzzle, so its lengths, pins and counts stay as they were set.
+  claim every method { @bench.puzzle == (old self).bench.puzzle }
 
 // Takes up a bench at its first loose end.
 pub fn Job.new(bench: Bench) -> Job {
@@ -40,6 +42,15 @@ pub fn Job.spot(self) -> Spot? {
 
 // Every loose end of the tube, in the note's order.
 pub fn Job.tips(self) -> List<Tip> {
+  claim every tip in result {
+    0 <= tip.index < @bench.runs.size
+      and @bench.runs[tip.index] is none
+      and @bench.joint(if tip.is_forward { tip.index } else { tip.index + 1 }) == tip.at
+  }
+
+  // A tube with a gap in it always has a loose end to go on from.
+  claim result.is_empty() == @bench.is_whole()
+
   var tips = List<Tip>()
   for index, run in @bench.runs {
     if run is not none { continue }
@@ -63,6 +74,11 @@ pub fn Job.open_headings(self) -> List<Heading> {
 
 // Lays the next run from the tip, and moves on to that run's far end.
 pub fn Job.bend(edit self, heading: Heading) {
+  claim if fails or (old self).tip() is none { identical(self, old self) }
+  claim if succeeds and (old self).tip() is some(tip) {
+    @bench.runs == (old @bench).runs.with_item_at(tip.index, (old self).run_from(tip, heading))
+  }
+
   tip = @tip() else return
   if heading.axis == :deep and @bench.puzzle.lengths[tip.index] != 1 { fail Refusal.wrong_length }
   run = @run_from(tip, heading)
@@ -143,8 +159,34 @@ pub type Help = lifted(count: Int) | laid(index: Int)
 
 // Takes off every run that's out of place. If there's none, this lays one more.
 pub fn Job.hint(edit self, answer: Tube) -> Help? {
+  spec is_its_answer = (old @bench).puzzle.is_made_from(answer)
+
+  // A hint leaves nothing out of place, and takes off nothing that was right.
+  claim if is_its_answer {
+    every index, laid in @bench.runs {
+      (laid is none or laid == answer.runs[index])
+        and (if (old @bench).runs[index] == answer.runs[index] { laid is not none })
+    }
+  }
+
+  claim if is_its_answer and not (old @bench).is_whole() { @bench.runs != (old @bench).runs }
+
   var lifted = 0
   for index, run in answer.runs {
+    invariant lifted >= 0
+      and if lifted > 0 and is_its_answer {
+        any other in 0..index { @bench.runs[other] != (old @bench).runs[other] }
+      }
+
+    invariant if lifted == 0 { @bench == old @bench }
+    invariant @bench.puzzle == (old @bench).puzzle
+    invariant if is_its_answer {
+      every other, laid in @bench.runs {
+        was = (old @bench).runs[other]
+        laid == if other < index and was != answer.runs[other] { none } else { was }
+      }
+    }
+
     if @bench.run(index) is some(laid) and laid != run {
       @bench.lift(index)
       lifted += 1
@@ -156,6 +198,7 @@ pub fn Job.hint(edit self, answer: Tube) -> Help? {
 
   tip = try @tip()
   run = if tip.is_forward { answer.runs[tip.index] } else { answer.runs[tip.index].reversed() }
+  prove if is_its_answer and not @bench.is_whole() { @tips().has(tip) and tip.at == run.from }
   @bend(run.heading() else panic("a tube's runs are straight")) catch _ {
     panic("a run of the answer fits with the rest of the answer")
   }
