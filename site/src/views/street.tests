@@ -39,6 +39,16 @@ test "a sign stays lit on the street while it's bent again, and keeps its best s
   expect captions(seat.tab)[0] == "The Snail, with no hints"
 }
 
+test "a better score replaces the one on the street" {
+  seat = open_order("bistro")
+  for _ in 0..8 { seat.tab.press("h") }
+  seat.tab.click("Bend it again")
+  seat.tab.click("Hint")
+  seat.bend("RULDRUL")
+  seat.tab.click("All orders")
+  expect captions(seat.tab)[0] == "The Snail, with 1 hint"
+}
+
 test "two tabs on different orders don't lose each other's work" {
   (first, second) = (open_order("bistro"), open_order("books"))
   first.bend("D")

@@ -38,6 +38,23 @@ test "bending the snail with the keys lights it, and leads on to the next order"
   expect seat.tab.texts(css("h1")) == ["Nine Lives Books"] and seat.laid() == ""
 }
 
+test "a whole tube with the wrong counts stays dark, here and on the street, and can be put right" {
+  // This rises a cell too late, so it ends on Z with one cell too few in front.
+  seat = open_order("locksmith")
+  seat.bend("DLURDRDBLUF")
+  expect seat.message()
+    == "The tube is whole, but the counts don't match. Pick a run to take it back."
+  expect not seat.tab.is_visible("The Key")
+  seat.tab.click("All orders")
+  expect seat.tab.texts(css(".tally")) == ["0 of 15 lit"]
+
+  seat.tab.click(css("a.order", showing: "11 of 11 runs laid"))
+  seat.tab.click("Run 11, length 1, rise")
+  for _ in 0..2 { seat.tab.press("backspace") }
+  seat.bend("FU")
+  expect seat.tab.is_visible("The Key")
+}
+
 test "the board, the note and the counts follow the tube, and leave out its back layer" {
   seat = open_order("locksmith")
   seat.bend("DLUR")
