@@ -11,6 +11,8 @@ test "a code that's cut short or isn't the studio's is refused" {
   expect Design.from_code("") is none and Design.from_code("!!") is none
   expect Design.from_code(Design { tube: tube_of("10x10 2,3 R3 D2") }.code()[..16]) is none
   expect Design.from_code(Design { tube: tube_of("20x20 2,3 R3 D2") }.code()) is none
+  expect Design.from_code(Design { tube: tube_of("10x10 2,3 R3 D2"), title: "x".repeat(41) }.code())
+    is none
 }
 
 test "a design's puzzle is cropped to the tube, and has one answer" {
@@ -24,12 +26,14 @@ test "no order of the shop's could share a save with a friend's sign" {
   expect not catalog.orders.any(listed => listed.id.starts_with("gift "))
 }
 
-test "the shortest and the longest signs that are allowed both make puzzles" {
-  longest = tube_of(
+test "signs of 3 and of 48 runs make puzzles, and one of 49 is too long" {
+  var longest = tube_of(
     "10x10 6,6 D2 R3 B D1 L2 U1 L3 U1 L3 U3 R2 D2 L1 F L2 U1 R3 U3 R3 U2 R2 D5 L2 B U2 R1 "
       + "U2 L2 D2 L3 F U2 R1 B U1 R2 F L4 B L1 D1 F D3 B D3 F R2 D1"
   )
   expect Design { tube: longest }.order()?.puzzle.lengths.size == 48
+  longest.grow(:dip)
+  expect longest.runs.size == 49 and not Design { tube: longest }.has_fair_length()
   expect Design { tube: tube_of("10x10 2,3 R1 D1 R1") }.order()?.puzzle.lengths.size == 3
 }
 

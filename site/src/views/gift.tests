@@ -1,4 +1,4 @@
-import test_tabs { BrowserTab, becomes_true, css, open_blank_tab, open_tab }
+import test_tabs { BrowserTab, becomes_true, css, open_blank_tab, open_tab, wait }
 import ../rules/helpers { tube_of }
 import ../rules/space { Grid }
 import ./seat { Seat }
@@ -35,6 +35,32 @@ test "a friend who opens the link gets the puzzle with its pin, and sees the tit
   expect not friend.tab.is_visible("Two sparks")
   friend.bend("D")
   expect friend.tab.is_visible("Two sparks")
+}
+
+test "a link keeps its color, and a sign with no title is called Untitled" {
+  tab = switch_on("10x10 2,3 R3 D2 L1")
+  expect becomes_true(5s, () => tab.is_visible("Try it yourself"))
+  tab.click("Green")
+  link = tab.value("Link to the puzzle")
+  tab.click("Try it yourself")
+  expect becomes_true(5s, () => tab.count(css(".note")) == 1)
+  expect tab.address().cut('?').1 == link.cut('?').1
+
+  seat = Seat { tab, grid: Grid { width: 4, height: 3 } }
+  seat.bend("RDL")
+  expect tab.is_visible("Untitled")
+  wait(3s)
+  expect seat.color(1.5, 0.2).g > seat.color(1.5, 0.2).r + 50
+}
+
+test "a title that's typed past the limit still makes a link that opens" {
+  tab = switch_on("10x10 2,3 R3 D2 L1")
+  expect becomes_true(5s, () => tab.is_visible("Try it yourself"))
+  tab.type(css("input[maxlength]"), "é".repeat(45))
+  tab.click("Try it yourself")
+  expect becomes_true(5s, () => tab.count(css(".note")) == 1)
+  Seat { tab, grid: Grid { width: 4, height: 3 } }.bend("RDL")
+  expect tab.texts(css(".finished h2")) == ["é".repeat(40)]
 }
 
 fn open_gift(tab: BrowserTab, path: Str) -> Seat {
