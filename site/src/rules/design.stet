@@ -20,6 +20,10 @@ pub fn Design.code(self) -> Text {
 }
 
 pub fn Design.from_code(code: Str) -> Design? {
+  claim if result is some(sign) {
+    sign.tube.grid == grid and sign.title.char_count() <= longest_title
+  }
+
   bytes = try codec.from_base64(code)
   (path, some(rest)) = (try bytes.utf8()).cut('|') else return none
   (glow, some(title)) = rest.cut('|') else return none
