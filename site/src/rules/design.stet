@@ -12,7 +12,10 @@ pub const fewest_runs = 3
 pub const most_runs = 48
 pub const longest_title = 40
 
-pub data Design { tube: Tube, glow: Glow = :pink, title: Text = "" }
+pub type Title = Text where it.char_count() <= longest_title, "That title is too long."
+
+// A draft and a link both hold a design as its code, so there's no design that a code can't carry.
+pub data Design { tube: Tube, glow: Glow = :pink, title: Title = "" } where tube.grid == grid
 
 // The code is only meant to keep the answer from being read at a glance.
 pub fn Design.code(self) -> Text {
@@ -20,10 +23,6 @@ pub fn Design.code(self) -> Text {
 }
 
 pub fn Design.from_code(code: Str) -> Design? {
-  claim if result is some(sign) {
-    sign.tube.grid == grid and sign.title.char_count() <= longest_title
-  }
-
   bytes = try codec.from_base64(code)
   (path, some(rest)) = (try bytes.utf8()).cut('|') else return none
   (glow, some(title)) = rest.cut('|') else return none
@@ -67,7 +66,6 @@ pub fn Design.order(self) -> Order? {
 
 // A link carries the tube, the color and the title of any sign that the studio can make.
 pub proof fn a_code_reads_back(sign: Design) {
-  require sign.tube.grid == grid and sign.title.char_count() <= longest_title
   claim Design.from_code(sign.code()) == sign
 
   route.a_route_reads_back(sign.tube)
@@ -75,7 +73,6 @@ pub proof fn a_code_reads_back(sign: Design) {
 
 // Progress is saved under an order's id, so only signs of the same shape may share one.
 pub proof fn different_signs_have_different_ids(one: Design, other: Design) {
-  require one.tube.grid == grid and other.tube.grid == grid
   claim if one.order() is some(a) and other.order() is some(b) and a.id == b.id {
     one.tube.has_the_shape_of(other.tube)
   }
@@ -86,7 +83,7 @@ pub proof fn different_signs_have_different_ids(one: Design, other: Design) {
 
 // A friend is set the shape that was drawn, and no other shape will light it.
 pub proof fn only_the_drawn_shape_lights(sign: Design, bench: Bench) {
-  require sign.tube.grid == grid and sign.title.char_count() <= longest_title and bench.is_whole()
+  require bench.is_whole()
   claim if Design.from_code(sign.code())?.order() is some(made) and bench.puzzle == made.puzzle {
     made.answer.has_the_shape_of(sign.tube) and bench.is_lit() == (bench.laid() == made.answer.runs)
   }

@@ -7,12 +7,14 @@ test "a design comes back from its code" (glow: Glow) {
   expect Design.from_code(design.code()) == design
 }
 
+fn code_of(text: Str) -> Text { codec.base64_url(text.bytes) }
+
 test "a code that's cut short or isn't the studio's is refused" {
   expect Design.from_code("") is none and Design.from_code("!!") is none
   expect Design.from_code(Design { tube: tube_of("10x10 2,3 R3 D2") }.code()[..16]) is none
-  expect Design.from_code(Design { tube: tube_of("20x20 2,3 R3 D2") }.code()) is none
-  expect Design.from_code(Design { tube: tube_of("10x10 2,3 R3 D2"), title: "x".repeat(41) }.code())
-    is none
+  expect Design.from_code(code_of("20x20 2,3 R3 D2|pink|")) is none
+  expect Design.from_code(code_of("10x10 2,3 R3 D2|pink|" + "x".repeat(41))) is none
+  expect Design.from_code(code_of("10x10 2,3 R3 D2|pink|" + "x".repeat(40))) is not none
 }
 
 test "a design's puzzle is cropped to the tube, and has one answer" {
