@@ -5,7 +5,7 @@ import ../input/commands { Action }
 import ../input/sketch { Sketch }
 import ../input/words
 import ../paint/scene { Board }
-import ../rules/design { Design }
+import ../rules/design { Design, Title }
 import ../rules/order { Glow }
 import ../state/draft
 import ../state/sounds
@@ -114,7 +114,8 @@ view Tools(sketch: Sketch, on.run: Action) {
   </div>
 }
 
-view Finishing(edit glow: Glow, edit title: Text) {
+// A word that's being composed can pass `maxlength`. It stays in the field until it's a Title.
+view Finishing(edit glow: Glow, edit title: Title) {
   <label>
     "Title, which is shown once it's solved"
     <input
