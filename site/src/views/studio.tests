@@ -1,4 +1,5 @@
-import test_tabs { css, open_tab, wait }
+import codec
+import test_tabs { css, open_blank_tab, open_tab, wait }
 import ./seat { Seat }
 
 with test_tabs
@@ -39,4 +40,14 @@ test "Enter sets the start down, both on arriving and after starting over" {
   seat.tab.press("enter")
   seat.bend("B")
   expect seat.tab.is_visible("Rise")
+}
+
+test "a draft that can't be read is set aside, and not erased" {
+  text = each("10x10 2,3 R3 D2 L1|teal|", "10x10 2,3 R3 D2 L1|pink|{"x".repeat(41)}")
+  saved = "\"{codec.base64_url(text.bytes)}\""
+  tab = open_blank_tab()
+  tab.store(:local, "draft", saved)
+  tab.visit("/?room=studio")
+  tab.press("right")
+  expect tab.stored(:local, "draft.unread") == saved
 }
