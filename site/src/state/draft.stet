@@ -1,10 +1,17 @@
 // The sign that's being made in the studio, which the browser keeps between visits.
+import json
 import storage
 import ../rules/design { Design }
 import ../rules/space { Spot }
 import ../rules/tube { Tube }
 
-live code = storage.slot("draft", "")
+live code = storage.slot("draft", "", from_text: read_code)
+
+// The slot sets aside whatever this refuses, before it saves over it.
+fn read_code(saved: Str) -> Text? {
+  text = try json.try_decode<Text>(saved)
+  if Design.from_code(text) is none { none } else { text }
+}
 
 pub fn load() -> Design {
   Design.from_code(@code.value) else Design {
