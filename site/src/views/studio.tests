@@ -51,3 +51,11 @@ test "a draft that can't be read is set aside, and not erased" {
   tab.press("right")
   expect tab.stored(:local, "draft.unread") == saved
 }
+
+test "a key in a studio that was left open doesn't erase what another tab has drawn" {
+  (forgotten, busy) = (open_studio(), open_studio())
+  busy.drag([(2, 2), (6, 2), (6, 5), (4, 5)])
+  forgotten.bend("D")
+  busy.tab.reload()
+  expect busy.message() == "The flame is at row 7, column 5. That's 4 runs so far."
+}

@@ -202,3 +202,13 @@ test "pins and glass are painted dark on the back layer, and pale on the front" 
   // The first row's count is met, and the fourth's isn't.
   expect seat.color(-1.32, 0.0).g > 80 and seat.color(-1.32, 3.0).g < 40
 }
+
+test "a tab that was left open doesn't erase another's runs, or forget its hints" {
+  (forgotten, busy) = (open_order("bistro"), open_order("bistro"))
+  for _ in 0..4 { busy.tab.press("h") }
+  forgotten.bend("D")
+  busy.tab.reload()
+  expect busy.laid() == "↓ → ↑ ← ↓"
+  forgotten.bend("RUL")
+  expect forgotten.tab.is_visible("8 runs of one glass tube, bent with 4 hints.")
+}
