@@ -1,4 +1,7 @@
-import test_tabs { css, open_tab, role, wait }
+import random
+import test_tabs { css, open_blank_tab, open_tab, role, wait }
+import ./rules/design { Design }
+import ./rules/helpers { tube_of }
 
 with test_tabs
 
@@ -25,4 +28,33 @@ test "clicking and typing at random breaks nothing" {
   tab = open_tab(each("/?order=diner", "/?room=studio"))
   tab.run_random_steps(60)
   expect tab.count(css("main")) == 1
+}
+
+test "two tabs that take turns save just what one tab would, if it were reloaded for each turn" {
+  set_time_limit(2m)
+
+  // A turn ends with a key that's sure to change the tube.
+  (address, slot, last_key) =
+    each(("/?order=motel", "progress", "h"), ("/?room=studio", "draft", "backspace"))
+  var rng = random.new(each(1, 2, 3))
+  keys = ["left", "right", "up", "down", "d", "n", "h", "backspace", "ctrl+z", "ctrl+shift+z"]
+  spiral = Design { tube: tube_of("10x10 0,0 R9 D9 L9 U7 R7 D5 L5 U3") }
+  (first, second, alone) = (open_blank_tab(), open_blank_tab(), open_blank_tab(browser: "other"))
+  for tab in [first, second, alone] {
+    tab.store(:local, "draft", "\"{spiral.code()}\"")
+    tab.visit(address)
+  }
+
+  for turn in 0..8 {
+    tab = if turn % 2 == 0 { first } else { second }
+    alone.reload()
+    for step in 0..4 {
+      key = if step == 3 { last_key } else { keys[rng.below(keys.size)] }
+      tab.press(key)
+      alone.press(key)
+    }
+
+    expect tab.stored(:local, slot) == alone.stored(:local, slot)
+    expect tab.screen() == alone.screen()
+  }
 }

@@ -1,5 +1,6 @@
 import codec
-import test_tabs { css, open_blank_tab, open_tab, wait }
+import test_tabs { becomes_true, css, open_blank_tab, open_tab, wait }
+import ../rules/helpers { tube_of }
 import ./seat { Seat }
 
 with test_tabs
@@ -58,4 +59,15 @@ test "a key in a studio that was left open doesn't erase what another tab has dr
   forgotten.bend("D")
   busy.tab.reload()
   expect busy.message() == "The flame is at row 7, column 5. That's 4 runs so far."
+}
+
+test "a sign can be drawn, named and sent while the browser's storage is full" {
+  seat = open_studio()
+  seat.tab.set_storage_full(true)
+  seat.drag([(2, 2), (6, 2), (6, 5), (4, 5)])
+  seat.tab.click("Switch it on")
+  seat.tab.type(css("input[maxlength]"), "Hook")
+  seat.tab.click("Green")
+  sign = Design { tube: tube_of("10x10 2,2 R4 D3 L2"), glow: :green, title: "Hook" }
+  expect becomes_true(5s, () => seat.tab.value("Link to the puzzle").ends_with("={sign.code()}"))
 }

@@ -212,3 +212,12 @@ test "a tab that was left open doesn't erase another's runs, or forget its hints
   forgotten.bend("RUL")
   expect forgotten.tab.is_visible("8 runs of one glass tube, bent with 4 hints.")
 }
+
+test "a sign can be bent, undone and lit while the browser's storage is full" {
+  seat = open_order("bistro")
+  seat.tab.set_storage_full(true)
+  seat.bend("DRU")
+  seat.tab.press("ctrl+z")
+  seat.bend("ULDRUL")
+  expect seat.tab.is_visible("The Snail")
+}
