@@ -13,9 +13,17 @@ fn read_code(saved: Str) -> Text? {
   if Design.from_code(text) is none { none } else { text }
 }
 
-pub fn load() -> Design {
-  Design.from_code(@code.value) else Design {
-    tube: Tube(design.grid, Spot { x: 1, y: 1 }) catch _ { panic("that spot is on the grid") },
+const blank = Design {
+  tube: Tube(design.grid, Spot { x: 1, y: 1 }) catch _ { panic("that spot is on the grid") },
+}
+
+pub live sign = Design.from_code(@code.value) else blank
+
+// A tab that's frozen, or in the back/forward cache, doesn't hear what other tabs save.
+task catch_up {
+  loop {
+    await Window.wait_for(["visibilitychange"])
+    @code.read_again()
   }
 }
 

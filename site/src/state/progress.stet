@@ -14,6 +14,14 @@ Records is Json
 
 live saved = storage.slot("progress", Records {})
 
+// A tab that's frozen, or in the back/forward cache, doesn't hear what other tabs save.
+task catch_up {
+  loop {
+    await Window.wait_for(["visibilitychange"])
+    @saved.read_again()
+  }
+}
+
 fn record(order: Order) -> Record { @saved.value.orders.get(order.id) else Record {} }
 
 pub fn bench(order: Order) -> Bench { Bench.restore(order.puzzle, record(order).runs) }

@@ -5,7 +5,7 @@ import ../input/commands { Action }
 import ../input/sketch { Sketch }
 import ../input/words
 import ../paint/scene { Board }
-import ../rules/design { Design, Title }
+import ../rules/design { Design }
 import ../rules/order { Glow }
 import ../state/draft
 import ../state/sounds
@@ -15,22 +15,23 @@ import ./stage { Stage }
 import ./tools { LayerTool, Tool }
 
 pub view Studio() {
-  var sketch = Sketch(draft.load().tube)
-  var glow = draft.load().glow
-  var title = draft.load().title
+  var sketch = Sketch(draft.sign.tube)
   var is_lit = false
   var keys = shortcuts.Listener()
-  live design = Design { tube: @sketch.tube, glow: @glow, title: @title }
 
-  task keep_draft {
-    restart on @design
+  // A new sketch has no history, so Undo can't erase the other tab's work.
+  task follow_other_tabs {
+    restart on draft.sign.tube
 
-    draft.save(@design)
+    if draft.sign.tube == @sketch.tube { return }
+    @sketch = Sketch(draft.sign.tube)
+    @is_lit = false
   }
 
   fn run(action: Action) {
     if @is_lit { return }
     @sketch.apply(action)
+    if @sketch.tube != draft.sign.tube { draft.save(Design { ..draft.sign, tube: @sketch.tube }) }
 
     // Enter sets the start down only while the board has the focus.
     if @sketch.is_placing { Window.focus("board") }
@@ -58,22 +59,26 @@ pub view Studio() {
     view board() {
       <Stage
         scene={
-          if @is_lit { :sign(@sketch.tube, [@glow]) } else { :board(Board.of_sketch(@sketch)) }
+          if @is_lit {
+            :sign(@sketch.tube, [draft.sign.glow])
+          } else {
+            :board(Board.of_sketch(@sketch))
+          }
         }
         label={if @is_lit { "Your sign, in neon" } else { "The board" }}
         on.run={run(value)}
       />
     }
     if @is_lit {
-      <Finishing glow={edit @glow} title={edit @title}/>
-      <Share sign={@design}/>
+      <Finishing/>
+      <Share sign={draft.sign}/>
       <button class="ghost" on.click={@is_lit = false}>"Keep bending"</button>
     } else {
       <Tools sketch={@sketch} on.run={run(value)}/>
       <p class="message" class.remark={@sketch.remark is not none} role="status">
         {@sketch.remark else words.sketch_status(@sketch)}
       </p>
-      <button class="primary" disabled={not @design.has_fair_length()} on.click={switch_on()}>
+      <button class="primary" disabled={not draft.sign.has_fair_length()} on.click={switch_on()}>
         "Switch it on"
       </button>
       <p class="advice">
@@ -115,14 +120,15 @@ view Tools(sketch: Sketch, on.run: Action) {
 }
 
 // A word that's being composed can pass `maxlength`. It stays in the field until it's a Title.
-view Finishing(edit glow: Glow, edit title: Title) {
+view Finishing() {
   <label>
     "Title, which is shown once it's solved"
     <input
       maxlength={design.longest_title}
       placeholder="Untitled"
       autocomplete="off"
-      value={edit @title}
+      value={draft.sign.title}
+      on.input={draft.save(Design { ..draft.sign, title: value })}
     />
   </label>
   <div class="swatches" role="group" aria-label="Color">
@@ -130,9 +136,9 @@ view Finishing(edit glow: Glow, edit title: Title) {
       <button
         class="plain swatch"
         aria-label={choice.label}
-        aria-pressed={@glow == choice}
+        aria-pressed={draft.sign.glow == choice}
         style.color="rgb({choice.rgb.0} {choice.rgb.1} {choice.rgb.2})"
-        on.click={@glow = choice}
+        on.click={draft.save(Design { ..draft.sign, glow: choice })}
       ></button>
     }
   </div>

@@ -71,3 +71,26 @@ test "a sign can be drawn, named and sent while the browser's storage is full" {
   sign = Design { tube: tube_of("10x10 2,2 R4 D3 L2"), glow: :green, title: "Hook" }
   expect becomes_true(5s, () => seat.tab.value("Link to the puzzle").ends_with("={sign.code()}"))
 }
+
+test "a sign goes dark if another tab bends it, and neither tab loses its part" {
+  (naming, bending) = (open_studio(), open_studio())
+  bending.drag([(2, 2), (6, 2), (6, 5), (4, 5)])
+  naming.tab.click("Switch it on")
+  naming.tab.type(css("input[maxlength]"), "Hook")
+  naming.tab.click("Green")
+  expect bending.tab.is_enabled("Undo")
+  bending.bend("D")
+  naming.tab.click("Switch it on")
+  sign = Design { tube: tube_of("10x10 2,2 R4 D3 L2 D1"), glow: :green, title: "Hook" }
+  expect becomes_true(5s, () => naming.tab.value("Link to the puzzle").ends_with("={sign.code()}"))
+}
+
+test "a studio that was frozen catches up when it's shown again" {
+  seat = open_studio()
+  seat.tab.hide()
+  sign = Design { tube: tube_of("10x10 2,2 R4 D3 L2") }
+  seat.tab.store(:local, "draft", "\"{sign.code()}\"", is_heard: false)
+  seat.tab.show()
+  seat.bend("D")
+  expect seat.message() == "The flame is at row 7, column 5. That's 4 runs so far."
+}

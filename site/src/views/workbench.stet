@@ -21,6 +21,15 @@ pub view Workbench(order: Order) {
   live job = @session.job
   live is_lit = @job.bench.is_lit()
 
+  // A new session has no history, so Undo can't erase the other tab's work.
+  task follow_other_tabs {
+    restart on progress.bench(order), progress.hints(order)
+
+    (bench, hints) = (progress.bench(order), progress.hints(order))
+    if bench == @job.bench and hints == @session.hints { return }
+    @session = Session(bench, order.answer, hints: hints)
+  }
+
   fn run(action: Action) {
     before = @session.job.bench
     @session.apply(action)

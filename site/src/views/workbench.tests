@@ -221,3 +221,15 @@ test "a sign can be bent, undone and lit while the browser's storage is full" {
   seat.bend("ULDRUL")
   expect seat.tab.is_visible("The Snail")
 }
+
+test "a bench that was frozen catches up when it's shown again" {
+  seat = open_order("bistro")
+  seat.bend("DRU")
+  further = seat.tab.stored(:local, "progress")
+  seat.tab.click("Start over")
+  seat.tab.hide()
+  seat.tab.store(:local, "progress", further, is_heard: false)
+  seat.tab.show()
+  seat.bend("L")
+  expect seat.laid() == "↓ → ↑ ←"
+}
