@@ -108,5 +108,18 @@ class Tests(InChromium):
         link = self.evaluate("document.querySelector('#link').value")
         self.assertEqual(link.split("=")[1], code_of(f"10x10 2,3 R3 D2 L1|pink|{'x' * 39}日"))
 
+    def test_a_drag_ends_if_its_release_is_lost(self):
+        """That happens when a context menu opens while the button is down."""
+        self.open_studio("10x10 0,5 R5|pink|")
+        box = self.evaluate("board.getBoundingClientRect().toJSON()")
+        x, y = box["x"] + box["width"] / 2 + 8, box["y"] + box["height"] / 2 + 8
+        mouse = functools.partial(self.send, "Input.dispatchMouseEvent")
+        mouse(type="mousePressed", x=x, y=y, button="left", buttons=1)
+        mouse(type="mouseMoved", x=x, y=box["bottom"] - 2, button="left", buttons=1)
+        drawn = "The flame is at row 10, column 6. A sign needs 3 runs or more."
+        self.assertEqual(self.text(".message"), drawn)
+        mouse(type="mouseMoved", x=x, y=y, buttons=0)
+        self.assertEqual(self.text(".message"), drawn)
+
 
 unittest.main()
