@@ -35,5 +35,6 @@ pub view Stage(scene: Scene, label: Str, on.run: Action) {
     on.pointermove={if @pointer_id == event.id { on.run(:drag(point(event))) }}
     on.pointerup={finish(event.id, point(event))}
     on.pointercancel={finish(event.id, none)}
+    on.lostpointercapture={finish(event.id, none)}
   />
 }
