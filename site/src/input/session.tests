@@ -128,3 +128,12 @@ test "no string of actions panics, or changes a sign once it's lit" (actions: Li
 
   expect session.letters() == "RDLBUF"
 }
+
+test "a run from the middle can start behind a loose end, which a second tap takes up" {
+  var session = sit_down()
+  for action in [Action.pick(2), :change_layer] { session.apply(action) }
+  session.tap(0.22, 1.22)
+  expect session.job.tip() == Tip { index: 2, at: Spot { x: 0, y: 1, layer: 1 }, is_forward: true }
+  session.tap(0.0, 1.0)
+  expect session.job.index() == 0
+}

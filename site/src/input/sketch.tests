@@ -35,3 +35,8 @@ test "no string of actions panics, or leaves a tube waiting for its start" (acti
   sketch = sketch_after(actions)
   expect sketch.tube.runs.is_empty() or not sketch.is_placing
 }
+
+test "a tap just inside a cell draws the tube all the way to it" {
+  sketch = sketch_after([:set_down, :go(:right), :press(at(4.56, 1.0))])
+  expect sketch.tube == tube_of("6x6 1,1 R4")
+}
