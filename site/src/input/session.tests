@@ -1,3 +1,4 @@
+import ../paint/frame { point_of }
 import ../rules/helpers { tube_of }
 import ../rules/job { Tip }
 import ../rules/puzzle { Puzzle }
@@ -136,4 +137,15 @@ test "a run from the middle can start behind a loose end, which a second tap tak
   expect session.job.tip() == Tip { index: 2, at: Spot { x: 0, y: 1, layer: 1 }, is_forward: true }
   session.tap(0.0, 1.0)
   expect session.job.index() == 0
+}
+
+test "a tap anywhere in a cell starts a run from the middle there, on the layer that was chosen" {
+  var session = sit_down(pins: [4])
+  start = Spot { x: each(0..5), y: each(0..4), layer: each(0, 1) }
+  session.apply(:pick(1))
+  if start.layer == 1 { session.apply(:change_layer) }
+  is_loose_end = session.job.tips().any(tip => tip.at == start)
+  off_center = each(-0.48, 0.0, 0.48)
+  session.tap(point_of(start).x + off_center, point_of(start).y + off_center)
+  expect session.job.spot() == start and (session.job.index() != 1) == is_loose_end
 }

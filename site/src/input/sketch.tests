@@ -1,3 +1,4 @@
+import ../paint/frame { point_of }
 import ../rules/helpers { tube_of }
 
 fn sketch_after(actions: [Action]) -> Sketch {
@@ -39,4 +40,17 @@ test "no string of actions panics, or leaves a tube waiting for its start" (acti
 test "a tap just inside a cell draws the tube all the way to it" {
   sketch = sketch_after([:set_down, :go(:right), :press(at(4.56, 1.0))])
   expect sketch.tube == tube_of("6x6 1,1 R4")
+}
+
+test "a tap anywhere in a cell that's in line with the flame brings the flame there" {
+  shape = tube_of(each("6x6 0,2 R3", "6x6 0,0 B R2 D3"))
+  (end, line) = (shape.end(), each(0..6))
+  cell = each(Spot { ..end, x: line }, Spot { ..end, y: line })
+  pointer = point_of(cell).plus(at(each(-0.48, 0.0, 0.48), each(-0.48, 0.0, 0.48)))
+
+  // The handle that changes layers covers one corner of the flame's cell, and of those next to it.
+  is_on_handle = shape.grip()?.option_under(pointer) == end.through()
+  var sketch = Sketch(shape)
+  for action in [Action.press(pointer), :drag(pointer), :release(pointer)] { sketch.apply(action) }
+  expect sketch.tube.end() == if is_on_handle { end.moved(end.through(), 1) } else { cell }
 }
