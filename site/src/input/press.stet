@@ -14,11 +14,15 @@ pub fn tips_under(job: Job, pointer: Point) -> List<Tip> {
 
 // Returns false if there was nothing there to press.
 pub fn press(edit job: Job, pointer: Point) -> Bool {
-  tips = tips_under(job, pointer)
-  if job.hand is :placing(_, at) and tips.is_empty() {
-    return set_down(edit job, pointer, at.layer)
+  // A run can start in front of a loose end or behind one, so only those on its layer count here.
+  if job.hand is :placing(_, at) {
+    ends = job.tips().filter(tip => tip.at == pointer.spot(at.layer))
+    if ends.is_empty() { return set_down(edit job, pointer, at.layer) }
+    job.cycle(ends)
+    return true
   }
 
+  tips = tips_under(job, pointer)
   if job.grip() is some(grip) {
     if grip.option_under(pointer) is some(heading) and not is_hidden(grip, heading, tips) {
       return job.try_bend(heading) is none

@@ -1,6 +1,6 @@
 // One sitting in the studio, where a tube is bent freely, a cell at a time.
 import extra/undo { History }
-import ../paint/frame { Point }
+import ../paint/frame { Point, point_of }
 import ../rules/space { Heading, Spot }
 import ../rules/tube { Tube }
 import ./commands { Action }
@@ -73,7 +73,7 @@ fn Sketch.press(edit self, pointer: Point) {
   end = @tube.end()
   target = pointer.spot(end.layer)
   if not @is_placing and (target.x == end.x or target.y == end.y) {
-    @drag(pointer)
+    @drag(point_of(target))
   } else if not @is_placing {
     @remark = "Drag from the flame, or tap a cell that's in line with it."
   }

@@ -1,4 +1,3 @@
-import ../paint/frame { point_of }
 import ../rules/helpers { tube_of }
 
 fn sketch_after(actions: [Action]) -> Sketch {
