@@ -58,3 +58,12 @@ test "two tabs that take turns save just what one tab would, if it were reloaded
     expect tab.screen() == alone.screen()
   }
 }
+
+test "the help lists the keys for hints and loose ends only where they work" {
+  (address, is_solving) = each(("/?order=bistro", true), ("/?room=studio", false))
+  tab = open_tab(address)
+  tab.click("How to play")
+  expect tab.is_visible("Dip or rise")
+  expect tab.is_visible("Take a hint") == is_solving
+  expect tab.is_visible("Go to the next loose end") == is_solving
+}

@@ -95,3 +95,8 @@ test "a broken link says so, and leads to the street" {
   tab.click("See the other orders")
   expect tab.is_visible("Tonight's orders")
 }
+
+test "the note says so if just one cell glows" {
+  tab = open_gift(open_blank_tab(), "10x10 1,1 B R1 D1").tab
+  expect tab.texts(css(".note p")) == ["1 cell glows. 3 painted black."]
+}
