@@ -1,9 +1,9 @@
 // The rules and the controls, in a dialog.
 import widgets/dialog
-import widgets/shortcuts
-import ../input/commands
+import widgets/shortcuts { Command }
+import ../input/commands { Action }
 
-pub view Help(on.close) {
+pub view Help(keys: [Command<Action>], on.close) {
   <dialog.Dialog class="help" aria-label="How to play" on.close={on.close()}>
     <h2 tabindex="-1" autofocus>"How to play"</h2>
     <p>"Fit one glass tube between A and Z. Every sign has exactly one answer."</p>
@@ -34,7 +34,7 @@ pub view Help(on.close) {
       "Drag from any loose end, or tap an arrow. A slanted arrow changes layers. Drag backward to take "
       "a run off. To start in the middle, pick a run on the note and then the cell where it begins."
     </p>
-    <shortcuts.Sheet class="wide-only" commands={commands.solving}/>
+    <shortcuts.Sheet class="wide-only" commands={keys}/>
     <button class="primary" on.click={on.close()}>"Back to the bench"</button>
   </dialog.Dialog>
 }

@@ -17,7 +17,7 @@ pub view Note(job: Job, on.pick: Int) {
       }
     </ol>
     <p>
-      "{puzzle.counts.rows.sum()} cells glow. "
+      "{puzzle.counts.rows.sum().with_noun("cell glows", "cells glow")}. "
       if puzzle.dark_spots() == 0 {
         "No black paint."
       } else {

@@ -1,10 +1,19 @@
 // The layout of a screen where glass is bent: a bar, a board, and a column beside it.
 import icons { Icon }
+import widgets/shortcuts { Command }
 import widgets/tooltips
+import ../input/commands { Action }
 import ../state/sounds
 import ./help { Help }
 
-pub view Room(heading: Str, buttons: view(), board: view(), children: view(), ...main) {
+pub view Room(
+  heading: Str,
+  keys: [Command<Action>],
+  buttons: view(),
+  board: view(),
+  children: view(),
+  ...main,
+) {
   var shows_help = false
 
   <title>"{heading} · Bending the Glass Flamingo"</title>
@@ -28,7 +37,7 @@ pub view Room(heading: Str, buttons: view(), board: view(), children: view(), ..
     </header>
     <div class="stage">board()</div>
     <div class="desk">children()</div>
-    if @shows_help { <Help on.close={@shows_help = false}/> }
+    if @shows_help { <Help keys={keys} on.close={@shows_help = false}/> }
     <tooltips.Tooltips/>
   </main>
 }

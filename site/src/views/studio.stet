@@ -44,6 +44,7 @@ pub view Studio() {
 
   <Room
     heading="Bend your own"
+    keys={commands.bending}
     on.keydown={
       if not @is_lit and @keys.press(event, commands.bending) is some(action) { run(action) }
     }

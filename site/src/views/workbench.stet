@@ -44,6 +44,7 @@ pub view Workbench(order: Order) {
 
   <Room
     heading={order.customer}
+    keys={commands.solving}
     on.keydown={if @keys.press(event, commands.solving) is some(action) { run(action) }}
   >
     view buttons() {
