@@ -18,6 +18,8 @@ pub type Job { pub readonly bench: Bench, pub readonly hand: Hand }
 
 // Takes up a bench at its first loose end.
 pub fn Job.new(bench: Bench) -> Job {
+  claim result.bench == bench
+
   var job = Job { bench, hand: :holding(0) }
   job.next_tip()
   job
@@ -62,6 +64,10 @@ pub fn Job.tips(self) -> List<Tip> {
 }
 
 fn Job.run_from(self, tip: Tip, heading: Heading) -> Run {
+  spec outward = if tip.is_forward { result } else { result.reversed() }
+  claim outward.from == tip.at and outward.heading() == heading
+  claim result.length() == @bench.puzzle.lengths[tip.index]
+
   run = Run { from: tip.at, to: tip.at.moved(heading, @bench.puzzle.lengths[tip.index]) }
   if tip.is_forward { run } else { run.reversed() }
 }
@@ -74,14 +80,19 @@ pub fn Job.open_headings(self) -> List<Heading> {
 
 // Lays the next run from the tip, and moves on to that run's far end.
 pub fn Job.bend(edit self, heading: Heading) {
+  // A bend is refused only if the bench would refuse its run.
+  claim if (old self).tip() is some(tip) {
+    succeeds == ((old @bench).refusal(tip.index, (old self).run_from(tip, heading)) is none)
+  }
+
   claim if fails or (old self).tip() is none { identical(self, old self) }
   claim if succeeds and (old self).tip() is some(tip) {
     @bench.runs == (old @bench).runs.with_item_at(tip.index, (old self).run_from(tip, heading))
   }
 
   tip = @tip() else return
-  if heading.axis == :deep and @bench.puzzle.lengths[tip.index] != 1 { fail Refusal.wrong_length }
   run = @run_from(tip, heading)
+  if heading.axis == :deep and run.length() != 1 { fail Refusal.wrong_length }
   @bench.lay(tip.index, run)
   next = if tip.is_forward {
     Tip { index: tip.index + 1, at: run.to, is_forward: true }
@@ -106,6 +117,10 @@ fn Job.index_behind(self) -> Int? {
 
 // The hand goes on the same way as before, unless only the run's other end is joined to anything.
 pub fn Job.take_back(edit self) {
+  claim every index, was in (old @bench).runs {
+    @bench.runs[index] == if (old self).index_behind() == index { none } else { was }
+  }
+
   index = @index_behind() else return
   run = @bench.run(index) else return
   was_forward = @tip()?.is_forward else true
@@ -118,14 +133,22 @@ pub fn Job.take_back(edit self) {
 
 // Moves to the next of `tips` after the one in hand, and from the last to the first.
 pub fn Job.cycle(edit self, tips: [Tip]) {
+  claim @bench == old @bench
+
   current = tips.find_where(tip => @tip() == tip) else -1
   if not tips.is_empty() { @hand = :bending(tips[(current + 1) % tips.size]) }
 }
 
-pub fn Job.next_tip(edit self) { @cycle(@tips()) }
+pub fn Job.next_tip(edit self) {
+  claim @bench == old @bench
+
+  @cycle(@tips())
+}
 
 // Picks a run on the note. If both of its ends are known, picking it again changes ends.
 pub fn Job.pick(edit self, index: Int) {
+  claim @bench == old @bench
+
   tips = @tips().filter(tip => tip.index == index)
   grid = @bench.puzzle.grid
   if @bench.run(index) is not none {
@@ -144,12 +167,16 @@ pub fn Job.is_adrift(self) -> Bool {
 
 // Moves the spot where a run from the middle will start.
 pub fn Job.aim(edit self, heading: Heading) {
+  claim @bench == old @bench
+
   :placing(index, at) = @hand else return
   next = at.moved(heading, 1)
   if @bench.puzzle.grid.has(next) { @hand = :placing(index, next) }
 }
 
 pub fn Job.set_down(edit self, at: Spot) {
+  claim @bench == old @bench
+
   if @is_adrift() and @bench.puzzle.grid.has(at) {
     @hand = :bending(Tip { index: @index(), at, is_forward: true })
   }
@@ -171,6 +198,13 @@ pub fn Job.hint(edit self, answer: Tube) -> Help? {
 
   claim if is_its_answer and not (old @bench).is_whole() { @bench.runs != (old @bench).runs }
 
+  // It gives away no run but the one that it reports, and does nothing if it reports nothing.
+  claim every index, laid in @bench.runs {
+    laid is none or laid == (old @bench).runs[index] or result == Help.laid(index)
+  }
+
+  claim if result is none { @bench == old @bench }
+
   var lifted = 0
   for index, run in answer.runs {
     invariant lifted >= 0
@@ -178,6 +212,7 @@ pub fn Job.hint(edit self, answer: Tube) -> Help? {
         any other in 0..index { @bench.runs[other] != (old @bench).runs[other] }
       }
 
+    invariant every other, laid in @bench.runs { laid is none or laid == (old @bench).runs[other] }
     invariant if lifted == 0 { @bench == old @bench }
     invariant @bench.puzzle == (old @bench).puzzle
     invariant if is_its_answer {
