@@ -121,5 +121,11 @@ class Tests(InChromium):
         mouse(type="mouseMoved", x=x, y=y, buttons=0)
         self.assertEqual(self.text(".message"), drawn)
 
+    def test_a_jump_through_the_history_from_one_link_to_another_changes_the_puzzle(self):
+        self.visit("?gift=" + code_of("10x10 0,0 R1 D1 R1|pink|"))
+        self.evaluate(f"history.pushState(null, '', '?gift={code_of('10x10 0,0 R5 D4 L3|pink|')}')")
+        self.evaluate("history.pushState(null, '', '?'); history.back()")
+        self.wait_for("document.querySelector('.note ol')?.textContent == 'A543Z'")
+
 
 unittest.main()

@@ -1,5 +1,6 @@
+import random
 import ../paint/frame { point_of }
-import ../rules/helpers { tube_of }
+import ../rules/helpers { random_tube, tube_of }
 import ../rules/job { Tip }
 import ../rules/puzzle { Puzzle }
 import ../rules/space { Spot }
@@ -148,4 +149,26 @@ test "a tap anywhere in a cell starts a run from the middle there, on the layer 
   off_center = each(-0.48, 0.0, 0.48)
   session.tap(point_of(start).x + off_center, point_of(start).y + off_center)
   expect session.job.spot() == start and (session.job.index() != 1) == is_loose_end
+}
+
+// Generated points are seldom on the board, so this makes its own.
+test "scribbling on any board never hangs or panics, and can all be undone" (seed: Int) {
+  answer = random_tube(seed, 12)
+  var rng = random.new(seed)
+  var session = Session(Bench(Puzzle(answer, [rng.below(12), rng.below(12)])), answer)
+  for _ in 0..60 {
+    pointer = Point { x: rng.float() * 6.0 - 1.0, y: rng.float() * 6.0 - 1.0 }
+    session.apply(match rng.below(10) {
+      0 => :pick(rng.below(answer.runs.size))
+      1 => :change_layer
+      2 | 3 => :press(pointer)
+      4 => :press(session.job.spot().map(spot => point_of(spot)) else pointer)
+      5 => :release(pointer)
+      else => :drag(pointer)
+    })
+  }
+
+  if session.job.bench.is_lit() { return }
+  while session.history.can_undo() { session.apply(:undo) }
+  expect session.job.bench.laid().is_empty()
 }
