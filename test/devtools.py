@@ -52,6 +52,7 @@ class InChromium(unittest.TestCase):
         self.ids, self.tab = itertools.count(1), {}
         target = self.send("Target.createTarget", url="about:blank")
         self.tab = self.send("Target.attachToTarget", flatten=True, **target)
+        self.send("Emulation.setDeviceMetricsOverride", width=1280, height=800, deviceScaleFactor=1, mobile=False)
 
     def send(self, method, **params):
         command = {"id": next(self.ids), "method": method, "params": params, **self.tab}
@@ -110,16 +111,18 @@ class Tests(InChromium):
 
     def test_a_drag_ends_if_its_release_is_lost(self):
         """That happens when a context menu opens while the button is down."""
-        self.open_studio("10x10 0,5 R5|pink|")
-        box = self.evaluate("board.getBoundingClientRect().toJSON()")
-        x, y = box["x"] + box["width"] / 2 + 8, box["y"] + box["height"] / 2 + 8
         mouse = functools.partial(self.send, "Input.dispatchMouseEvent")
-        mouse(type="mousePressed", x=x, y=y, button="left", buttons=1)
-        mouse(type="mouseMoved", x=x, y=box["bottom"] - 2, button="left", buttons=1)
-        drawn = "The flame is at row 10, column 6. A sign needs 3 runs or more."
-        self.assertEqual(self.text(".message"), drawn)
-        mouse(type="mouseMoved", x=x, y=y, buttons=0)
-        self.assertEqual(self.text(".message"), drawn)
+        for has_moved, row in [(True, 10), (False, 6)]:
+            self.open_studio("10x10 0,5 R5|pink|")
+            box = self.evaluate("board.getBoundingClientRect().toJSON()")
+            x, y = box["x"] + box["width"] / 2 + 8, box["y"] + box["height"] / 2 + 8
+            mouse(type="mousePressed", x=x, y=y, button="left", buttons=1)
+            if has_moved:
+                mouse(type="mouseMoved", x=x, y=box["bottom"] - 2, button="left", buttons=1)
+            drawn = f"The flame is at row {row}, column 6. A sign needs 3 runs or more."
+            self.assertEqual(self.text(".message"), drawn)
+            mouse(type="mouseMoved", x=x, y=y - box["height"] / 4, buttons=0)
+            self.assertEqual(self.text(".message"), drawn)
 
     def test_a_jump_through_the_history_from_one_link_to_another_changes_the_puzzle(self):
         self.visit("?gift=" + code_of("10x10 0,0 R1 D1 R1|pink|"))
