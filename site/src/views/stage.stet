@@ -1,4 +1,5 @@
 // A picture that takes presses and drags, and reports them in cells.
+import browser
 import ../input/commands { Action }
 import ../paint/frame { Frame, Point }
 import ../paint/scene { Scene }
@@ -32,9 +33,16 @@ pub view Stage(scene: Scene, label: Str, on.run: Action) {
       @pointer_id = event.id
       on.run(:press(point(event)))
     }
-    on.pointermove={if @pointer_id == event.id { on.run(:drag(point(event))) }}
+    on.pointermove={
+      // There's no pointerup if a context menu took the release.
+      if is_hovering(event) { finish(event.id, none) }
+      if @pointer_id == event.id { on.run(:drag(point(event))) }
+    }
     on.pointerup={finish(event.id, point(event))}
     on.pointercancel={finish(event.id, none)}
-    on.lostpointercapture={finish(event.id, none)}
   />
+}
+
+fn is_hovering(event: PointerEvent) -> Bool {
+  not event.touch and browser.event_of(event.handle)?.as<MouseEvent>()?.buttons == 0
 }
