@@ -3,7 +3,7 @@
 import time
 import unittest
 
-from chromium import InChromium
+from chromium import InChromium, code_of
 
 KEYS = {"L": "ArrowLeft", "R": "ArrowRight", "U": "ArrowUp", "D": "ArrowDown", "B": "d", "F": "d", "*": "Enter"}
 FIRST_ORDERS = {"bistro": "DRULDRUL", "books": "RDLULURDRURDRDRDL", "locksmith": "DLURDRDBLFU"}
@@ -12,7 +12,7 @@ FIRST_ORDERS = {"bistro": "DRULDRUL", "books": "RDLULURDRURDRDRDL", "locksmith":
 class Tests(InChromium):
     def press(self, letters):
         """Presses the key for each letter of a route, with * for Enter. A small letter is its own key."""
-        self.wait_for("document.activeElement.id == 'board'")
+        self.wait_for("window.board?.focus() ?? document.activeElement.id == 'board'")
         for letter in letters:
             for kind in ["keyDown", "keyUp"]:
                 self.send("Input.dispatchKeyEvent", type=kind, key=KEYS.get(letter, letter))
@@ -24,6 +24,12 @@ class Tests(InChromium):
         while self.evaluate(found)[: len(texts)] != list(texts) and time.monotonic() < deadline:
             time.sleep(0.05)
         self.assertEqual(self.evaluate(found)[: len(texts)], list(texts))
+
+    def click(self, name):
+        named = f"button => [button.ariaLabel, button.textContent].includes({name!r})"
+        button = f"[...document.querySelectorAll('button')].find({named})"
+        self.wait_for(f"!!{button}")
+        self.evaluate(f"{button}.click()")
 
     def crash(self):
         time.sleep(2)
@@ -43,6 +49,37 @@ class Tests(InChromium):
         self.shows(".tally", "3 of 15 lit")
         self.visit("?room=studio")
         self.shows(".message", "The flame is at row 4, column 3. That's 3 runs so far.")
+
+    def test_hints_scores_gifts_titles_and_silence_outlast_a_crash(self):
+        gift = "?gift=" + code_of("10x10 2,3 R3 D2 L1|pink|")
+        self.visit("?order=bistro")
+        self.press("hRULDRUL")
+        self.click("Bend it again")
+        self.press("hhh")
+        self.visit(gift)
+        self.press("hD")
+        self.visit("?room=studio")
+        self.press("*RRRDDLL")
+        self.click("Switch it on")
+        self.click("Green")
+        self.evaluate("document.querySelector('input[maxlength]').focus()")
+        self.send("Input.insertText", text="Hook")
+        self.click("Turn sound off")
+        self.crash()
+
+        self.visit("")
+        self.shows(".order small", "The Snail, with 1 hint")
+        self.visit("?order=bistro")
+        self.press("LDRUL")
+        self.shows(".finished p", "It's lit!", "8 runs of one glass tube, bent with 3 hints.")
+        self.visit(gift)
+        self.press("L")
+        self.shows(".finished p", "It's lit!", "3 runs of one glass tube, bent with 1 hint.")
+        self.visit("?room=studio")
+        self.click("Turn sound on")
+        self.click("Switch it on")
+        link = self.wait_for("document.querySelector('#link')?.value")
+        self.assertEqual(link.split("=")[1], code_of("10x10 1,1 R3 D2 L2|green|Hook"))
 
 
 unittest.main()

@@ -1,5 +1,5 @@
 import random
-import test_tabs { css, open_blank_tab, open_tab, role, wait }
+import test_tabs { becomes_true, css, open_blank_tab, open_tab, role, wait }
 import ./rules/design { Design }
 import ./rules/helpers { tube_of }
 
@@ -28,6 +28,19 @@ test "clicking and typing at random breaks nothing" {
   tab = open_tab(each("/?order=diner", "/?room=studio"))
   tab.run_random_steps(60)
   expect tab.count(css("main")) == 1
+}
+
+// Stet's other areas can lose a minute of saves. test/crash.py shows that :unsent doesn't.
+test "whatever is done on any screen is saved only where it outlasts a crash" {
+  set_time_limit(2m)
+  gift = Design { tube: tube_of("10x10 2,3 R3 D2 L1") }
+  tab = open_tab(each("/?order=diner", "/?room=studio", "/?gift={gift.code()}"))
+  expect becomes_true(5s, () => tab.is_visible("Turn sound off"))
+  for key in ["h", "enter", "right"] { tab.press(key) }
+  tab.click("Turn sound off")
+  tab.run_random_steps(20)
+  expect tab.stored_keys(:local).is_empty() and tab.stored_keys(:session).is_empty()
+  expect not tab.stored_keys(:unsent).is_empty()
 }
 
 test "two tabs that take turns save just what one tab would, if it were reloaded for each turn" {
