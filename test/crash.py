@@ -1,5 +1,6 @@
 #!/usr/bin/env python3
 """Kills Chromium, and looks at what the built site has on the next visit. No page test can do that."""
+import json
 import time
 import unittest
 
@@ -7,6 +8,13 @@ from chromium import InChromium, code_of
 
 KEYS = {"L": "ArrowLeft", "R": "ArrowRight", "U": "ArrowUp", "D": "ArrowDown", "B": "d", "F": "d", "*": "Enter"}
 FIRST_ORDERS = {"bistro": "DRULDRUL", "books": "RDLULURDRURDRDRDL", "locksmith": "DLURDRDBLFU"}
+
+# What the page saved before it kept its saves in :unsent, with one run of the Snail laid by a hint.
+OLD_RUN = {"from": {"x": 0, "y": 1, "layer": 0}, "to": {"x": 0, "y": 4, "layer": 0}}
+OLD_SAVES = {
+    "progress": json.dumps({"orders": {"bistro": {"runs": [OLD_RUN] + [None] * 7, "hints": 1}}}),
+    "draft": json.dumps(code_of("10x10 1,1 R3 D2 L2|pink|")),
+}
 
 
 class Tests(InChromium):
@@ -80,6 +88,59 @@ class Tests(InChromium):
         self.click("Switch it on")
         link = self.wait_for("document.querySelector('#link')?.value")
         self.assertEqual(link.split("=")[1], code_of("10x10 1,1 R3 D2 L2|green|Hook"))
+
+    def test_old_saves_that_were_not_on_disk_yet_outlast_a_crash_once_they_have_been_seen(self):
+        self.visit("")
+        self.evaluate(f"Object.assign(localStorage, {json.dumps(OLD_SAVES)})")
+        self.visit("")
+        self.crash()
+
+        self.visit("")
+        self.shows(".order small", "1 of 8 runs laid")
+        self.visit("?room=studio")
+        self.shows(".message", "The flame is at row 4, column 3. That's 3 runs so far.")
+
+    def test_old_saves_do_not_come_back_over_newer_work_after_a_crash(self):
+        self.visit("")
+        self.evaluate(f"Object.assign(localStorage, {json.dumps(OLD_SAVES)})")
+
+        # A browser that's closed properly writes everything to disk.
+        self.tab = {}
+        self.send("Browser.close")
+        self.browser.communicate()
+        self.start()
+        self.visit("?order=bistro")
+        self.press("RU")
+        self.visit("?room=studio")
+        self.press("D")
+        self.crash()
+
+        # The newer draft is put back a moment after the page opens. This key comes as early as one can.
+        hasty_key = """new MutationObserver((_, observer) => {
+            if (!window.board) return
+            observer.disconnect()
+            board.dispatchEvent(new KeyboardEvent("keydown", { key: "ArrowDown", bubbles: true }))
+        }).observe(document, { childList: true, subtree: true })"""
+        self.send("Page.enable")
+        script = self.send("Page.addScriptToEvaluateOnNewDocument", source=hasty_key)
+        self.visit("?room=studio")
+        self.send("Page.removeScriptToEvaluateOnNewDocument", **script)
+        self.shows(".message", "The flame is at row 6, column 3. That's 4 runs so far.")
+        self.crash()
+
+        self.visit("?room=studio")
+        self.shows(".message", "The flame is at row 6, column 3. That's 4 runs so far.")
+        self.visit("")
+        self.shows(".order small", "3 of 8 runs laid")
+
+    def test_the_page_works_in_a_browser_that_refuses_it_the_disk(self):
+        self.send("Page.enable")
+        refusal = "indexedDB.open = () => { throw new DOMException('Refused', 'SecurityError') }"
+        self.send("Page.addScriptToEvaluateOnNewDocument", source=refusal)
+        self.visit("?order=bistro")
+        self.press("DR")
+        self.visit("")
+        self.shows(".order small", "2 of 8 runs laid")
 
 
 unittest.main()

@@ -33,20 +33,25 @@ class Tests(InChromium):
         link = self.evaluate("document.querySelector('#link').value")
         self.assertEqual(link.split("=")[1], code_of(f"10x10 2,3 R3 D2 L1|pink|{'x' * 39}日"))
 
-    def test_a_drag_ends_if_its_release_is_lost(self):
+    def lose_a_release(self, has_moved, row):
         """That happens when a context menu opens while the button is down."""
         mouse = functools.partial(self.send, "Input.dispatchMouseEvent")
-        for has_moved, row in [(True, 10), (False, 6)]:
-            self.open_studio("10x10 0,5 R5|pink|")
-            box = self.evaluate("board.getBoundingClientRect().toJSON()")
-            x, y = box["x"] + box["width"] / 2 + 8, box["y"] + box["height"] / 2 + 8
-            mouse(type="mousePressed", x=x, y=y, button="left", buttons=1)
-            if has_moved:
-                mouse(type="mouseMoved", x=x, y=box["bottom"] - 2, button="left", buttons=1)
-            drawn = f"The flame is at row {row}, column 6. A sign needs 3 runs or more."
-            self.assertEqual(self.text(".message"), drawn)
-            mouse(type="mouseMoved", x=x, y=y - box["height"] / 4, buttons=0)
-            self.assertEqual(self.text(".message"), drawn)
+        self.open_studio("10x10 0,5 R5|pink|")
+        box = self.evaluate("board.getBoundingClientRect().toJSON()")
+        x, y = box["x"] + box["width"] / 2 + 8, box["y"] + box["height"] / 2 + 8
+        mouse(type="mousePressed", x=x, y=y, button="left", buttons=1)
+        if has_moved:
+            mouse(type="mouseMoved", x=x, y=box["bottom"] - 2, button="left", buttons=1)
+        drawn = f"The flame is at row {row}, column 6. A sign needs 3 runs or more."
+        self.assertEqual(self.text(".message"), drawn)
+        mouse(type="mouseMoved", x=x, y=y - box["height"] / 4, buttons=0)
+        self.assertEqual(self.text(".message"), drawn)
+
+    def test_a_drag_ends_if_its_release_is_lost(self):
+        self.lose_a_release(has_moved=True, row=10)
+
+    def test_a_press_ends_if_its_release_is_lost(self):
+        self.lose_a_release(has_moved=False, row=6)
 
     def test_a_jump_through_the_history_from_one_link_to_another_changes_the_puzzle(self):
         self.visit("?gift=" + code_of("10x10 0,0 R1 D1 R1|pink|"))

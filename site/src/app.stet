@@ -2,6 +2,7 @@
 import router
 import site
 import ./rules/catalog
+import ./state/crash
 import ./views/gift { Gift }
 import ./views/street { Street }
 import ./views/studio { Studio }
@@ -10,6 +11,10 @@ import ./views/workbench { Workbench }
 const config = site.Config { base: "./" }
 
 view Page() {
+  if crash.has_recovered { <Screen/> }
+}
+
+view Screen() {
   if catalog.find(router.query("order") else "") is some(found) {
     <Workbench key={found.id} order={found}/>
   } else if router.query("gift") is some(code) {

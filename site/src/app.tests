@@ -67,7 +67,7 @@ test "two tabs that take turns save just what one tab would, if it were reloaded
       alone.press(key)
     }
 
-    expect tab.stored(:local, slot) == alone.stored(:local, slot)
+    expect tab.stored(:unsent, slot) == alone.stored(:unsent, slot)
     expect tab.screen() == alone.screen()
   }
 }

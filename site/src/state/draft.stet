@@ -4,8 +4,19 @@ import storage
 import ../rules/design { Design }
 import ../rules/space { Spot }
 import ../rules/tube { Tube }
+import ./crash
 
-live code = storage.slot("draft", "", from_text: read_code)
+// Where the page used to save. It's only read, and only counts until there's a newer draft.
+live earlier = storage.slot("draft", "", from_text: read_code)
+live code = storage.slot("draft", @earlier.value, from_text: read_code, area: :unsent)
+
+task carry_over {
+  run while crash.has_recovered
+
+  if @code.found is none and not @code.is_unreadable and @earlier.found is some(older) {
+    @code.set(older)
+  }
+}
 
 // The slot sets aside whatever this refuses, before it saves over it.
 fn read_code(saved: Str) -> Text? {

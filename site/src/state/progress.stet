@@ -4,15 +4,40 @@ import storage
 import ../rules/bench { Bench }
 import ../rules/order { Order }
 import ../rules/space { Run }
+import ./crash
 
 // `fewest_hints` is none until the sign has been lit. It stays if the sign is bent again.
 data Record { runs: List<Run?> = [], hints: Int = 0, fewest_hints: Int? = none }
 Record is Json
 
+fn Record.score(edit self, hints: Int) { @fewest_hints = min(hints, @fewest_hints else hints) }
+
 data Records { orders: Map<Text, Record> = Map() }
 Records is Json
 
-live saved = storage.slot("progress", Records {})
+// Adds the orders that only `older` has. Of the others it takes nothing but a better score.
+fn Records.over(take self, older: Records) -> Records {
+  var merged = self
+  for id, was in older.orders {
+    edit entry = merged.orders.get_or_insert(id, was)
+    if was.fewest_hints is some(hints) { entry.score(hints) }
+  }
+
+  merged
+}
+
+live saved = storage.slot("progress", Records {}, area: :unsent)
+
+// Where the page used to save. It's only read.
+live earlier = storage.slot("progress", Records {})
+live current = @saved.value.over(@earlier.value)
+
+task carry_over {
+  run while crash.has_recovered
+
+  older = @earlier.value
+  if @current != @saved.value { @saved.change(records => records = records.over(older)) }
+}
 
 // A tab that's frozen, or in the back/forward cache, doesn't hear what other tabs save.
 task catch_up {
@@ -22,7 +47,7 @@ task catch_up {
   }
 }
 
-fn record(order: Order) -> Record { @saved.value.orders.get(order.id) else Record {} }
+fn record(order: Order) -> Record { @current.orders.get(order.id) else Record {} }
 
 pub fn bench(order: Order) -> Bench { Bench.restore(order.puzzle, record(order).runs) }
 
@@ -37,8 +62,6 @@ pub fn save(id: Str, work: Bench, hints_taken: Int) {
     edit entry = records.orders.get_or_insert(id, Record {})
     entry.runs = work.runs
     entry.hints = hints_taken
-    if work.is_lit() {
-      entry.fewest_hints = min(hints_taken, entry.fewest_hints else hints_taken)
-    }
+    if work.is_lit() { entry.score(hints_taken) }
   })
 }

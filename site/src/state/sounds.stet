@@ -3,7 +3,9 @@ import browser
 import storage
 import ../paint/strands { warm_up_seconds }
 
-live muting = storage.slot("is_muted", false)
+// Where the page used to save. It's only read, and only counts until there's a newer choice.
+live earlier = storage.slot("is_muted", false)
+live muting = storage.slot("is_muted", @earlier.value, area: :unsent)
 pub live is_muted = @muting.value
 
 pub fn toggle() { @muting.set(not @is_muted) }

@@ -61,7 +61,8 @@ test "two tabs on different orders don't lose each other's work" {
 
 test "a save that can't be read, or an order that doesn't exist, leaves a fresh street" {
   tab = open_blank_tab()
-  tab.store(:local, "progress", "not json")
+  tab.visit("/")
+  tab.store(each(:local, :unsent), "progress", "not json")
   tab.visit("/?order=nowhere")
   expect captions(tab) == ["8 runs", "17 runs", "11 runs"]
   expect tab.is_visible("Light your first sign")

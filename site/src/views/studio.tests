@@ -1,5 +1,5 @@
 import codec
-import test_tabs { becomes_true, css, open_blank_tab, open_tab, wait }
+import test_tabs { becomes_true, css, open_tab, wait }
 import ../rules/helpers { tube_of }
 import ./seat { Seat }
 
@@ -46,11 +46,11 @@ test "Enter sets the start down, both on arriving and after starting over" {
 test "a draft that can't be read is set aside, and not erased" {
   text = each("10x10 2,3 R3 D2 L1|teal|", "10x10 2,3 R3 D2 L1|pink|{"x".repeat(41)}")
   saved = "\"{codec.base64_url(text.bytes)}\""
-  tab = open_blank_tab()
-  tab.store(:local, "draft", saved)
+  tab = open_tab("/")
+  tab.store(:unsent, "draft", saved)
   tab.visit("/?room=studio")
   tab.press("right")
-  expect tab.stored(:local, "draft.unread") == saved
+  expect tab.stored(:unsent, "draft.unread") == saved
 }
 
 test "a key in a studio that was left open doesn't erase what another tab has drawn" {
@@ -89,7 +89,7 @@ test "a studio that was frozen catches up when it's shown again" {
   seat = open_studio()
   seat.tab.hide()
   sign = Design { tube: tube_of("10x10 2,2 R4 D3 L2") }
-  seat.tab.store(:local, "draft", "\"{sign.code()}\"", is_heard: false)
+  seat.tab.store(:unsent, "draft", "\"{sign.code()}\"", is_heard: false)
   seat.tab.show()
   seat.bend("D")
   expect seat.message() == "The flame is at row 7, column 5. That's 4 runs so far."

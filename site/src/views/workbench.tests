@@ -225,10 +225,10 @@ test "a sign can be bent, undone and lit while the browser's storage is full" {
 test "a bench that was frozen catches up when it's shown again" {
   seat = open_order("bistro")
   seat.bend("DRU")
-  further = seat.tab.stored(:local, "progress")
+  further = seat.tab.stored(:unsent, "progress")
   seat.tab.click("Start over")
   seat.tab.hide()
-  seat.tab.store(:local, "progress", further, is_heard: false)
+  seat.tab.store(:unsent, "progress", further, is_heard: false)
   seat.tab.show()
   seat.bend("L")
   expect seat.laid() == "↓ → ↑ ←"
