@@ -43,6 +43,14 @@ test "Enter sets the start down, both on arriving and after starting over" {
   expect seat.tab.is_visible("Rise")
 }
 
+test "a sign that's started over is still on the shelf after a reload" {
+  seat = open_studio()
+  seat.drag([(1, 1), (4, 1), (4, 3), (2, 3)])
+  seat.tab.click("Start over")
+  seat.tab.reload()
+  expect seat.tab.texts(css(".shelf li")) == ["Untitled 3 runs"]
+}
+
 test "a draft that can't be read is set aside, and not erased" {
   text = each("10x10 2,3 R3 D2 L1|teal|", "10x10 2,3 R3 D2 L1|pink|{"x".repeat(41)}")
   saved = "\"{codec.base64_url(text.bytes)}\""
