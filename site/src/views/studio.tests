@@ -1,7 +1,8 @@
 import codec
+import random
 import test_tabs { becomes_true, css, open_tab, wait }
 import ../rules/helpers { tube_of }
-import ./seat { Seat }
+import ./seat { Seat, board }
 
 with test_tabs
 
@@ -49,6 +50,34 @@ test "a sign that's started over is still on the shelf after a reload" {
   seat.tab.click("Start over")
   seat.tab.reload()
   expect seat.tab.texts(css(".shelf li")) == ["Untitled 3 runs"]
+}
+
+// Each sign gets a title of its own, and stairs of 3 runs or more.
+test "no sign that's cleared from the board is lost, whatever is done afterward" {
+  set_time_limit(2m)
+  var rng = random.new(each(1, 2, 3))
+  var seat = open_studio(), cleared = List<Text>()
+  for number in 0..4 {
+    runs = rng.between(3, 6)
+    seat.tab.press_in(board(), "enter")
+    seat.bend("RDRDRD"[..runs])
+
+    // Redo is another way to start over.
+    is_redone = number % 2 == 1
+    if is_redone {
+      seat.tab.click("Start over")
+      seat.tab.click("Undo")
+      cleared.insert(0, "Sign {number - 1} {runs} runs")
+    }
+
+    seat.tab.click("Switch it on")
+    seat.tab.type(css("input[maxlength]"), "Sign {number}")
+    seat.tab.click("Keep bending")
+    seat.tab.click(if is_redone { "Redo" } else { "Start over" })
+    cleared.insert(0, "Sign {number} {runs} runs")
+    if rng.below(2) == 0 { seat.tab.reload() } else { seat = open_studio() }
+    expect cleared.all(sign => seat.tab.texts(css(".shelf li")).has(sign))
+  }
 }
 
 test "a draft that can't be read is set aside, and not erased" {
