@@ -48,7 +48,7 @@ test "two tabs that take turns save just what one tab would, if it were reloaded
 
   // A turn ends with a key that's sure to change the tube.
   (address, slot, last_key) =
-    each(("/?order=motel", "progress", "h"), ("/?room=studio", "draft", "backspace"))
+    each(("/?order=motel", "progress", "h"), ("/?room=studio", "studio", "backspace"))
   var rng = random.new(each(1, 2, 3))
   keys = ["left", "right", "up", "down", "d", "n", "h", "backspace", "ctrl+z", "ctrl+shift+z"]
   spiral = Design { tube: tube_of("10x10 0,0 R9 D9 L9 U7 R7 D5 L5 U3") }

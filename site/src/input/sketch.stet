@@ -8,13 +8,18 @@ import ./dragging { Bendable }
 import ./grip { Grip }
 import ./words
 
+// `is_cleared` holds from a Start over until the next run, so that Redo can tell when it repeats
+// one.
+pub data Version { tube: Tube, is_cleared: Bool }
+
 pub type Sketch {
   pub readonly tube: Tube,
 
   // The tube's start is still being chosen, so the arrow keys move it.
   pub readonly is_placing: Bool,
   pub readonly remark: Text? = none,
-  pub readonly history: History<Tube> = History(),
+  pub readonly history: History<Version> = History(),
+  is_cleared: Bool = false,
   is_dragging: Bool = false,
 }
 
@@ -24,25 +29,36 @@ pub fn Sketch.grip(self) -> Grip? {
   if @is_placing { none } else { @tube.grip() }
 }
 
-pub fn Sketch.apply(edit self, action: Action) {
-  before = @tube
+// Returns true if that was a Start over, or a Redo of one.
+pub fn Sketch.apply(edit self, action: Action) -> ignorable Bool {
+  before = Version { tube: @tube, is_cleared: @is_cleared }
   was_dragging = replace(edit @is_dragging, false)
   if action is not (:drag(_) | :release(_)) { @remark = none }
   match action {
     :go(heading) => @go(heading)
     :change_layer => if not @is_placing { @go(@tube.end().through()) }
     :take_back => if @tube.runs.is_empty() { @is_placing = true } else { @tube.shrink() }
-    :undo => @history.undo(edit @tube)
-    :redo => @history.redo(edit @tube)
+    :undo | :redo => {
+      var version = copy before
+      if action == :undo { @history.undo(edit version) } else { @history.redo(edit version) }
+      @tube = version.tube
+      @is_cleared = version.is_cleared
+    }
     :start_over => @start_at(@tube.start, is_placing: true)
     :set_down => @is_placing = false
     :press(pointer) => @press(pointer)
     :drag(pointer) => if was_dragging { @drag(pointer) }
-    :release(_) | :next_end | :hint | :pick(_) => return
+    :release(_) | :next_end | :hint | :pick(_) => return false
   }
 
   if not @tube.runs.is_empty() { @is_placing = false }
-  if @tube.runs != before.runs and action is not (:undo | :redo) { @history.record(before) }
+  if @tube.runs == before.tube.runs { return false }
+  if action is not (:undo | :redo) {
+    @history.record(before)
+    @is_cleared = action == :start_over
+  }
+
+  @is_cleared and action != :undo
 }
 
 fn Sketch.start_at(edit self, start: Spot, is_placing: Bool) {

@@ -31,6 +31,27 @@ test "undo brings back a tube that was cleared, ready to go on with" {
   expect sketch.tube == tube_of("6x6 1,1 D1 R1")
 }
 
+test "only a Start over, or a Redo of one, is reported as starting over" {
+  var sketch = sketch_after([:set_down])
+  steps: List<(Action, Bool)> = [
+    (:go(:down), false),
+    (:take_back, false),
+    (:undo, false),
+    (:redo, false),
+    (:undo, false),
+    (:start_over, true),
+    (:redo, false),
+    (:go(:right), false),
+    (:undo, false),
+    (:redo, true),
+    (:set_down, false),
+    (:go(:down), false),
+    (:undo, false),
+    (:redo, false),
+  ]
+  for (action, starts_over) in steps { expect sketch.apply(action) == starts_over }
+}
+
 test "no string of actions panics, or leaves a tube waiting for its start" (actions: List<Action>) {
   sketch = sketch_after(actions)
   expect sketch.tube.runs.is_empty() or not sketch.is_placing

@@ -1,41 +1,42 @@
-// The sign that's being made in the studio, which the browser keeps between visits.
-import json
+// The sign that's being made in the studio, and the shelf, which the browser keeps between visits.
 import storage
 import ../rules/design { Design }
+import ../rules/signs { Signs }
 import ../rules/space { Spot }
 import ../rules/tube { Tube }
 import ./crash
-
-// Where the page used to save. It's only read, and only counts until there's a newer draft.
-live earlier = storage.slot("draft", "", from_text: read_code)
-live code = storage.slot("draft", @earlier.value, from_text: read_code, area: :unsent)
-
-task carry_over {
-  run while crash.has_recovered
-
-  if @code.found is none and not @code.is_unreadable and @earlier.found is some(older) {
-    @code.set(older)
-  }
-}
-
-// The slot sets aside whatever this refuses, before it saves over it.
-fn read_code(saved: Str) -> Text? {
-  text = try json.try_decode<Text>(saved)
-  if Design.from_code(text) is none { none } else { text }
-}
 
 const blank = Design {
   tube: Tube(design.grid, Spot { x: 1, y: 1 }) catch _ { panic("that spot is on the grid") },
 }
 
-pub live sign = Design.from_code(@code.value) else blank
+// Where the page used to save its one draft. It's only read, and only until there's newer work.
+live earlier = storage.slot("draft", "")
+live old_draft = Design.from_code(@earlier.value)
+live saved = storage.slot("studio", Signs(@old_draft else blank), area: :unsent)
+
+pub live sign = Design.from_code(@saved.value.board) else blank
+pub live shelf = @saved.value.shelf
+
+task carry_over {
+  run while crash.has_recovered
+
+  if @saved.found is none and not @saved.is_unreadable and @old_draft is some(draft) {
+    @saved.set(Signs(draft))
+  }
+}
 
 // A tab that's frozen, or in the back/forward cache, doesn't hear what other tabs save.
 task catch_up {
   loop {
     await Window.wait_for(["visibilitychange"])
-    @code.read_again()
+    @saved.read_again()
   }
 }
 
-pub fn save(draft: Design) { @code.set(draft.code()) }
+pub fn save(draft: Design) {
+  seen = @sign
+  @saved.change(it => it.revise(seen, draft))
+}
+
+pub fn put_up(next: Design) { @saved.change(it => it.put_up(next)) }

@@ -11,6 +11,7 @@ import ../state/draft
 import ../state/sounds
 import ./gift { Share }
 import ./room { BarButton, Room }
+import ./shelf { Shelf }
 import ./stage { Stage }
 import ./tools { LayerTool, Tool }
 
@@ -30,8 +31,9 @@ pub view Studio() {
 
   fn run(action: Action) {
     if @is_lit { return }
-    @sketch.apply(action)
-    if @sketch.tube != draft.sign.tube { draft.save(Design { ..draft.sign, tube: @sketch.tube }) }
+    has_started_over = @sketch.apply(action)
+    sign = Design { ..draft.sign, tube: @sketch.tube }
+    if has_started_over { draft.put_up(sign) } else if sign != draft.sign { draft.save(sign) }
 
     // Enter sets the start down only while the board has the focus.
     if @sketch.is_placing { Window.focus("board") }
@@ -87,6 +89,7 @@ pub view Studio() {
         "Then send it to a friend as a puzzle."
       </p>
     }
+    <Shelf/>
   </Room>
 }
 

@@ -1,7 +1,9 @@
 import codec
+import json
 import random
 import test_tabs { becomes_true, css, open_tab, wait }
 import ../rules/helpers { tube_of }
+import ../rules/signs { Signs }
 import ./seat { Seat, board }
 
 with test_tabs
@@ -82,12 +84,22 @@ test "no sign that's cleared from the board is lost, whatever is done afterward"
 
 test "a draft that can't be read is set aside, and not erased" {
   text = each("10x10 2,3 R3 D2 L1|teal|", "10x10 2,3 R3 D2 L1|pink|{"x".repeat(41)}")
-  saved = "\"{codec.base64_url(text.bytes)}\""
+  (code, hook) = (codec.base64_url(text.bytes), Design { tube: tube_of("10x10 1,1 R3") }.code())
   tab = open_tab("/")
-  tab.store(:unsent, "draft", saved)
+  tab.store(:unsent, "studio", "\{\"board\":\"{code}\",\"shelf\":[\"{hook}\"]}")
   tab.visit("/?room=studio")
   tab.press("right")
-  expect tab.stored(:unsent, "draft.unread") == saved
+  expect json.decode<Signs>(tab.stored(:unsent, "studio") else "").shelf == [code, hook]
+  expect tab.texts(css(".shelf li")) == ["Untitled 1 run"]
+}
+
+test "an old draft that can't be read is left where it is" {
+  saved = "\"{codec.base64_url("10x10 2,3 R3 D2 L1|teal|".bytes)}\""
+  tab = open_tab("/")
+  tab.store(:local, "draft", saved)
+  tab.visit("/?room=studio")
+  tab.press("right")
+  expect tab.stored(:local, "draft") == saved
 }
 
 test "a key in a studio that was left open doesn't erase what another tab has drawn" {
@@ -126,7 +138,7 @@ test "a studio that was frozen catches up when it's shown again" {
   seat = open_studio()
   seat.tab.hide()
   sign = Design { tube: tube_of("10x10 2,2 R4 D3 L2") }
-  seat.tab.store(:unsent, "draft", "\"{sign.code()}\"", is_heard: false)
+  seat.tab.store(:unsent, "studio", json.encode(Signs(sign)), is_heard: false)
   seat.tab.show()
   seat.bend("D")
   expect seat.message() == "The flame is at row 7, column 5. That's 4 runs so far."

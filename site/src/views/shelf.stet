@@ -1,0 +1,36 @@
+// The signs that a player has put aside in the studio.
+import ../rules/design { Design }
+import ../state/draft
+import ./picture { Picture }
+
+pub view Shelf() {
+  <section class="shelf" aria-labelledby="shelf">
+    <h2 id="shelf">"Your shelf"</h2>
+    if draft.shelf.is_empty() { <p>"Start over puts your sign here."</p> }
+    <ul>
+      // A glow is slow to paint, so only the rows in view are drawn.
+      for code in draft.shelf key code row_height 80 { <Shelved code={code}/> }
+    </ul>
+  </section>
+}
+
+view Shelved(code: Text) {
+  live found = Design.from_code(code)
+
+  if @found is some(sign) {
+    <li>
+      <div class="sign">
+        <span class="thumbnail">
+          <Picture
+            scene={:sign(sign.tube.cropped(), [sign.glow])}
+            role="img"
+            aria-label={sign.glow.label}
+          />
+        </span>
+        <strong>{sign.shown_title()}</strong>
+        " "
+        <small>{sign.tube.runs.size.with_noun("run", "runs")}</small>
+      </div>
+    </li>
+  }
+}
