@@ -14,6 +14,7 @@ li { display: flex; align-items: center; gap: 0.4rem; margin: 0; padding-top: 0.
   text-align: start;
 }
 
+.sign:hover { background: var(--edge) }
 .sign strong { align-self: end; overflow-wrap: anywhere }
 .sign small { align-self: start }
 .thumbnail { grid-row: span 2; align-self: center; height: 4.5rem; overflow: hidden; border-radius: var(--radius) }

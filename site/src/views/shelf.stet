@@ -3,23 +3,25 @@ import ../rules/design { Design }
 import ../state/draft
 import ./picture { Picture }
 
-pub view Shelf() {
+pub view Shelf(on.choose: Design) {
   <section class="shelf" aria-labelledby="shelf">
     <h2 id="shelf">"Your shelf"</h2>
     if draft.shelf.is_empty() { <p>"Start over puts your sign here."</p> }
     <ul>
       // A glow is slow to paint, so only the rows in view are drawn.
-      for code in draft.shelf key code row_height 80 { <Shelved code={code}/> }
+      for code in draft.shelf key code row_height 80 {
+        <Shelved code={code} on.choose={on.choose(value)}/>
+      }
     </ul>
   </section>
 }
 
-view Shelved(code: Text) {
+view Shelved(code: Text, on.choose: Design) {
   live found = Design.from_code(code)
 
   if @found is some(sign) {
     <li>
-      <div class="sign">
+      <button class="plain sign" on.click={on.choose(sign)}>
         <span class="thumbnail">
           <Picture
             scene={:sign(sign.tube.cropped(), [sign.glow])}
@@ -30,7 +32,7 @@ view Shelved(code: Text) {
         <strong>{sign.shown_title()}</strong>
         " "
         <small>{sign.tube.runs.size.with_noun("run", "runs")}</small>
-      </div>
+      </button>
     </li>
   }
 }

@@ -1,5 +1,5 @@
 import json
-import test_tabs { css, open_tab, role, wait }
+import test_tabs { becomes_true, css, open_tab, role, wait }
 import ../rules/design
 import ../rules/helpers { tube_of }
 import ../rules/signs { Signs }
@@ -97,4 +97,57 @@ test "a tab that hasn't heard of the sign on the board shelves it, and doesn't s
   seat.tab.store(:unsent, "studio", json.encode(Signs(cup)), is_heard: false)
   if each(true, false) { seat.bend("D") } else { seat.tab.click("Start over") }
   expect shelved(seat) == ["Cup 3 runs"]
+}
+
+fn link(seat: Seat) -> Text {
+  expect becomes_true(5s, () => seat.tab.is_visible("Copy the link"))
+  seat.tab.value("Link to the puzzle")
+}
+
+fn on_shelf(title: Str) -> Text { css(".shelf .sign", showing: title) }
+
+// Leaves Hook on the shelf and Cup on the board, switched on.
+fn draw_cup(seat: Seat) {
+  seat.tab.click("Start over")
+  seat.tab.reload()
+  wait(100ms)
+  seat.drag([(1, 1), (1, 4), (3, 4), (3, 3)])
+  name(seat, "Cup", "Blue")
+}
+
+test "choosing a sign swaps it with the one on the board, and Undo stops there" {
+  seat = draw_hook()
+  seat.tab.click("Switch it on")
+  hook_link = link(seat)
+  seat.tab.click("Keep bending")
+  draw_cup(seat)
+  if each(true, false) { seat.tab.click("Keep bending") }
+  seat.tab.click(on_shelf("Hook"))
+  wait(100ms)
+  expect seat.message() == "The flame is at row 4, column 3. That's 3 runs so far."
+  expect seat.tab.is_disabled("Undo") and seat.tab.is_disabled("Redo")
+  expect shelved(seat) == ["Cup 3 runs"] and hue(seat) == "blue"
+  seat.tab.click("Switch it on")
+  expect link(seat) == hook_link
+}
+
+test "choosing the sign that's already on the board keeps its copy, and still ends Undo" {
+  seat = draw_hook()
+  for button in ["Start over", "Undo"] { seat.tab.click(button) }
+  expect seat.tab.is_enabled("Undo")
+  seat.tab.click(on_shelf("Hook"))
+  expect shelved(seat) == ["Hook 3 runs"]
+  expect seat.tab.is_disabled("Undo") and seat.tab.is_disabled("Redo")
+}
+
+test "a sign can be chosen by keyboard and bent at once, and another tab follows" {
+  (other, seat) = (open_studio(), draw_hook())
+  seat.tab.click("Start over")
+  seat.tab.press_in(on_shelf("Hook"), each("enter", "space"))
+  expect seat.tab.is_focused(board())
+  seat.bend("D")
+  for it in [seat, other] {
+    expect it.message() == "The flame is at row 5, column 3. That's 4 runs so far."
+    expect shelved(it).is_empty()
+  }
 }

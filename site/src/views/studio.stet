@@ -39,6 +39,13 @@ pub view Studio() {
     if @sketch.is_placing { Window.focus("board") }
   }
 
+  fn choose(sign: Design) {
+    draft.put_up(sign)
+    @sketch = Sketch(sign.tube)
+    @is_lit = false
+    Window.focus("board")
+  }
+
   fn switch_on() {
     @is_lit = true
     sounds.buzz()
@@ -89,7 +96,7 @@ pub view Studio() {
         "Then send it to a friend as a puzzle."
       </p>
     }
-    <Shelf/>
+    <Shelf on.choose={choose(value)}/>
   </Room>
 }
 
