@@ -89,6 +89,19 @@ class Tests(InChromium):
         link = self.wait_for("document.querySelector('#link')?.value")
         self.assertEqual(link.split("=")[1], code_of("10x10 1,1 R3 D2 L2|green|Hook"))
 
+    def test_the_shelf_outlasts_a_crash_and_so_does_a_removal(self):
+        self.visit("?room=studio")
+        for route in ["*RRRDDLL", "*DR", "*D"]:
+            self.press(route)
+            self.click("Start over")
+        self.click("Remove Untitled")
+        self.click("Remove")
+        self.crash()
+
+        self.visit("?room=studio")
+        self.shows(".shelf small", "2 runs", "3 runs")
+        self.shows(".message", "Pick a cell to start from, or press Enter for row 2, column 2.")
+
     def test_old_saves_that_were_not_on_disk_yet_outlast_a_crash_once_they_have_been_seen(self):
         self.visit("")
         self.evaluate(f"Object.assign(localStorage, {json.dumps(OLD_SAVES)})")

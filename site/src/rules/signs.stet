@@ -4,7 +4,7 @@ import ./design { Design }
 
 // They're one value, so that a sign can't leave one place in a save that it doesn't reach the other
 // in. Each is kept as its code, so that a move needn't parse the whole shelf. The last one to be
-// shelved is first.
+// shelved is first. Different signs have different codes, since `a_code_reads_back`.
 pub type Signs { pub readonly board: Text, pub readonly shelf: List<Text> = [] }
 pub Signs is Json
 
@@ -46,11 +46,20 @@ pub fn Signs.revise(edit self, seen: Design, revised: Design) {
 
   // No other sign is lost.
   claim every kept: Design {
-    if (old self).has(kept) and not kept.tube.runs.is_empty() and kept != seen { @has(kept) }
+    if (old self).has(kept) and not kept.tube.runs.is_empty() and kept.code() != seen.code() { @has(kept) }
   }
 
   if @board != seen.code() { @shelve() }
   @board = revised.code()
+}
+
+pub fn Signs.remove(edit self, sign: Design) {
+  claim @board == old @board and @shelf == (old @shelf).filter(code => code != sign.code())
+
+  // No other sign is lost.
+  claim every kept: Design { if (old self).has(kept) and kept.code() != sign.code() { @has(kept) } }
+
+  @shelf.retain(code => code != sign.code())
 }
 
 fn Signs.shelve(edit self) {

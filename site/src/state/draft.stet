@@ -1,5 +1,6 @@
 // The sign that's being made in the studio, and the shelf, which the browser keeps between visits.
 import storage
+import widgets/dialog
 import ../rules/design { Design }
 import ../rules/signs { Signs }
 import ../rules/space { Spot }
@@ -40,3 +41,11 @@ pub fn save(draft: Design) {
 }
 
 pub fn put_up(next: Design) { @saved.change(it => it.put_up(next)) }
+
+// This is the only way to remove a sign. The screen has to draw a <dialog.ConfirmDialog/>.
+pub action ask_to_remove(shelved: Design) {
+  skip if running
+
+  is_sure = await dialog.confirm("Remove “{shelved.shown_title()}” from the shelf?", detail: "This can't be undone.", accept: "Remove", decline: "Keep it", is_destructive: true)
+  if is_sure { @saved.change(it => it.remove(shelved)) }
+}

@@ -7,7 +7,7 @@ li { display: flex; align-items: center; gap: 0.4rem; margin: 0; padding-top: 0.
 .sign {
   display: grid;
   flex: 1;
-  grid-template: 1fr 1fr / 6rem minmax(0, 1fr);
+  grid-template: auto auto / 6rem minmax(0, 1fr);
   gap: 0 0.8rem;
   min-width: 0;
   border-radius: var(--radius);

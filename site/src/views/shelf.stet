@@ -1,10 +1,13 @@
 // The signs that a player has put aside in the studio.
+import icons { Icon }
+import widgets/dialog
 import ../rules/design { Design }
 import ../state/draft
 import ./picture { Picture }
 
 pub view Shelf(on.choose: Design) {
-  <section class="shelf" aria-labelledby="shelf">
+  // The shelf takes the focus when the row that had it is removed.
+  <section class="shelf" aria-labelledby="shelf" tabindex="-1">
     <h2 id="shelf">"Your shelf"</h2>
     if draft.shelf.is_empty() { <p>"Start over puts your sign here."</p> }
     <ul>
@@ -13,6 +16,7 @@ pub view Shelf(on.choose: Design) {
         <Shelved code={code} on.choose={on.choose(value)}/>
       }
     </ul>
+    <dialog.ConfirmDialog/>
   </section>
 }
 
@@ -32,6 +36,13 @@ view Shelved(code: Text, on.choose: Design) {
         <strong>{sign.shown_title()}</strong>
         " "
         <small>{sign.tube.runs.size.with_noun("run", "runs")}</small>
+      </button>
+      <button
+        class="ghost icon"
+        aria-label="Remove {sign.shown_title()}"
+        on.click={draft.ask_to_remove(sign)}
+      >
+        <Icon name={icons.trash_2}/>
       </button>
     </li>
   }

@@ -151,3 +151,80 @@ test "a sign can be chosen by keyboard and bent at once, and another tab follows
     expect shelved(it).is_empty()
   }
 }
+
+// Leaves Hook and then Cup on the shelf.
+fn shelve_both() -> Seat {
+  seat = draw_hook()
+  draw_cup(seat)
+  seat.tab.click("Keep bending")
+  seat.tab.click(on_shelf("Hook"))
+  for button in ["Start over", "Undo", "Start over"] { seat.tab.click(button) }
+  seat
+}
+
+test "a sign is shelved only once, and is removed only if that's confirmed" {
+  seat = shelve_both()
+  expect shelved(seat) == ["Hook 3 runs", "Cup 3 runs"]
+  seat.tab.click("Remove Cup")
+  expect seat.tab.is_visible("Remove “Cup” from the shelf?")
+  seat.tab.click("Keep it")
+  expect shelved(seat) == ["Hook 3 runs", "Cup 3 runs"]
+  seat.tab.click("Remove Cup")
+  seat.tab.click("Remove")
+  expect shelved(seat) == ["Hook 3 runs"]
+  seat.tab.reload()
+  expect shelved(seat) == ["Hook 3 runs"]
+}
+
+test "a sign can be removed by keyboard, and the question's keys don't reach the board" {
+  seat = shelve_both()
+  seat.tab.press_in(on_shelf("Hook"), "tab")
+  for key in ["enter", "right", "ctrl+z", "escape"] { seat.tab.press(key) }
+  expect seat.message() == empty_board and seat.tab.is_focused("Remove Hook")
+
+  // An Enter too many only keeps it.
+  for key in ["enter", "enter"] { seat.tab.press(key) }
+  expect shelved(seat) == ["Hook 3 runs", "Cup 3 runs"]
+  for key in ["enter", "tab", "enter"] { seat.tab.press(key) }
+  expect shelved(seat) == ["Cup 3 runs"] and seat.tab.is_focused(css(".shelf"))
+}
+
+test "the sign that was asked about is the one removed, though another tab has changed the shelf" {
+  (seat, other) = (shelve_both(), open_studio())
+  seat.tab.click("Remove Cup")
+  other.drag([(1, 1), (1, 2)])
+  other.tab.click("Start over")
+  seat.tab.click("Remove")
+  for it in [seat, other] { expect shelved(it) == ["Hook 1 run", "Hook 3 runs"] }
+}
+
+test "a long shelf leaves the board as it was, and its last sign can be reached" {
+  set_time_limit(2m)
+  (width, height) = each((1280, 800), (390, 760))
+  seat = open_studio()
+  seat.tab.resize(width, height)
+  board_box = seat.tab.bounding_box(board())
+  shape = tube_of("10x10 1,1 R3")
+  var signs = Signs(Design { tube: shape, title: "First" })
+  for number in 1..=60 {
+    signs.put_up(Design { tube: shape, title: "{number}".pad_end(40, 'W') })
+  }
+
+  seat.tab.store(:unsent, "studio", json.encode(signs))
+  expect seat.tab.bounding_box(board()) == board_box
+  expect not seat.tab.overflows_horizontally(css("html, .desk"))
+
+  seat.tab.focus(on_shelf("59W"))
+  for _ in 0..59 * 2 {
+    seat.tab.press("tab")
+    wait(20ms)
+  }
+
+  expect seat.tab.is_focused(on_shelf("First"))
+  seat.tab.tap(on_shelf("First"))
+  wait(1s)
+  expect seat.tab.bounding_box(board()).y >= 0.0
+  seat.tab.click("Start over")
+  wait(1s)
+  expect json.decode<Signs>(seat.tab.stored(:unsent, "studio") else "").shelf.size == 61
+}
