@@ -31,6 +31,18 @@ pub fn Session.new(take bench: Bench, take answer: Tube, hints: Int = 0) -> Sess
 pub fn Session.pulled_to(self) -> Point? { (try @job.grip()).pulled_to(try @drag?.pointer) }
 
 pub fn Session.apply(edit self, action: Action) {
+  // Hints count until the sign is lit, and nothing refunds one.
+  spec is_bent_again = (old @job).bench.is_lit() and action == :start_over
+  claim if is_bent_again {
+    @hints == 0 and @job.bench.laid().is_empty()
+  } else {
+    @hints >= old @hints
+  }
+
+  // A hint that changes the tube is counted, and nothing but a hint is.
+  claim if action == :hint and @job.bench != (old @job).bench { @hints == old @hints + 1 }
+  claim if action != :hint { @hints <= max(old @hints, 0) }
+
   if @job.bench.is_lit() {
     if action == :start_over { self = Session(Bench(@job.bench.puzzle), @answer) }
     return

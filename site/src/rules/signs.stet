@@ -46,7 +46,9 @@ pub fn Signs.revise(edit self, seen: Design, revised: Design) {
 
   // No other sign is lost.
   claim every kept: Design {
-    if (old self).has(kept) and not kept.tube.runs.is_empty() and kept.code() != seen.code() { @has(kept) }
+    if (old self).has(kept) and not kept.tube.runs.is_empty() and kept.code() != seen.code() {
+      @has(kept)
+    }
   }
 
   if @board != seen.code() { @shelve() }
@@ -57,7 +59,9 @@ pub fn Signs.remove(edit self, sign: Design) {
   claim @board == old @board and @shelf == (old @shelf).filter(code => code != sign.code())
 
   // No other sign is lost.
-  claim every kept: Design { if (old self).has(kept) and kept.code() != sign.code() { @has(kept) } }
+  claim every kept: Design {
+    if (old self).has(kept) and kept.code() != sign.code() { @has(kept) }
+  }
 
   @shelf.retain(code => code != sign.code())
 }

@@ -46,6 +46,12 @@ pub fn put_up(next: Design) { @saved.change(it => it.put_up(next)) }
 pub action ask_to_remove(shelved: Design) {
   skip if running
 
-  is_sure = await dialog.confirm("Remove “{shelved.shown_title()}” from the shelf?", detail: "This can't be undone.", accept: "Remove", decline: "Keep it", is_destructive: true)
+  is_sure = await dialog.confirm(
+    "Remove “{shelved.shown_title()}” from the shelf?",
+    detail: "This can't be undone.",
+    accept: "Remove",
+    decline: "Keep it",
+    is_destructive: true,
+  )
   if is_sure { @saved.change(it => it.remove(shelved)) }
 }

@@ -150,6 +150,22 @@ test "a hint takes back what's wrong before it lays anything, and is counted" {
   expect seat.tab.is_visible("11 runs of one glass tube, bent with no hints.")
 }
 
+test "hints still count after Start over" {
+  seat = open_order("bistro")
+  for button in ["Hint", "Hint", "Start over"] { seat.tab.click(button) }
+  if each(false, true) { seat.tab.reload() }
+  seat.bend("DRULDRUL")
+  expect seat.tab.is_visible("8 runs of one glass tube, bent with 2 hints.")
+}
+
+test "Undo doesn't refund a hint" {
+  seat = open_order("bistro")
+  for button in ["Hint", "Undo"] { seat.tab.click(button) }
+  if each(false, true) { seat.tab.reload() }
+  seat.bend("DRULDRUL")
+  expect seat.tab.is_visible("8 runs of one glass tube, bent with 1 hint.")
+}
+
 test "starting over can be undone" {
   seat = open_order("bistro")
   expect seat.tab.is_disabled("Start over") and seat.tab.is_disabled("Undo")
