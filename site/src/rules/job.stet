@@ -53,14 +53,28 @@ pub fn Job.tips(self) -> List<Tip> {
   // A tube with a gap in it always has a loose end to go on from.
   claim result.is_empty() == @bench.is_whole()
 
+  claim every gap in 0..@bench.runs.size {
+    result.count(tip => tip.index == gap) == @loose_ends(gap)
+  }
+
   var tips = List<Tip>()
   for index, run in @bench.runs {
+    invariant every gap in 0..@bench.runs.size {
+      tips.count(tip => tip.index == gap) == if gap < index { @loose_ends(gap) } else { 0 }
+    }
+
     if run is not none { continue }
     if @bench.joint(index) is some(at) { tips.push(Tip { index, at, is_forward: true }) }
     if @bench.joint(index + 1) is some(at) { tips.push(Tip { index, at, is_forward: false }) }
   }
 
   tips
+}
+
+// A run that isn't laid has a loose end at each of its joints that's settled.
+spec fn Job.loose_ends(self, index: Int) -> Int {
+  if @bench.runs[index] is not none { return 0 }
+  [index, index + 1].count(joint => @bench.joint(joint) is not none)
 }
 
 fn Job.run_from(self, tip: Tip, heading: Heading) -> Run {
@@ -119,6 +133,20 @@ fn Job.index_behind(self) -> Int? {
 pub fn Job.take_back(edit self) {
   claim every index, was in (old @bench).runs {
     @bench.runs[index] == if (old self).index_behind() == index { none } else { was }
+  }
+
+  claim if (old self).index_behind() is some(index) and (old @bench).run(index) is some(run) {
+    at_start = Tip { index, at: run.from, is_forward: true }
+    at_end = Tip { index, at: run.to, is_forward: false }
+    is_start_joined = @bench.joint(index) is not none
+    is_end_joined = @bench.joint(index + 1) is not none
+    goes_backward = if is_start_joined == is_end_joined {
+      (old self).tip()?.is_forward == false
+    } else {
+      is_end_joined
+    }
+
+    @tip() == if goes_backward { at_end } else { at_start }
   }
 
   index = @index_behind() else return

@@ -82,6 +82,17 @@ test "two friends' signs each keep their own work" {
   expect open_gift(tab, step).laid() == "→"
 }
 
+test "a run that's bent backward and taken back leaves the hand where it was bent from" {
+  seat = open_gift(open_blank_tab(), "10x10 0,0 R2 D2 B L2 U2")
+  expect seat.tab.texts(css(".note li")).join(" ") == "A 2 2 1 2 B 2 Z"
+  for _ in 0..2 { seat.tab.click("Run 5, length 2") }
+  seat.bend("D")
+  expect seat.laid() == "↑"
+  seat.tab.click("Take back")
+  expect seat.message()
+    == "Run 5 is 2 long. Bend it from row 1, column 1, on the back layer, toward A."
+}
+
 test "a sign that's too tangled to check gets no link" {
   set_time_limit(2m)
   tab = switch_on("10x10 0,0" + " R1 D1".repeat(9) + " B" + " L1 U1".repeat(9))
