@@ -53,6 +53,14 @@ class Tests(InChromium):
     def test_a_press_ends_if_its_release_is_lost(self):
         self.lose_a_release(has_moved=False, row=6)
 
+    def test_the_shelf_brings_no_scroll_bar_that_narrows_the_board(self):
+        """Page tests have only a phone's scroll bars, which take no room."""
+        self.send("Emulation.setDeviceMetricsOverride", width=390, height=760, deviceScaleFactor=1, mobile=False)
+        self.open_studio("10x10 2,3 R3 D2 L1|pink|")
+        self.evaluate("document.querySelector('[aria-label=\"Start over\"]').click()")
+        self.wait_for("!!document.querySelector('.shelf li') && document.documentElement.scrollHeight > innerHeight")
+        self.assertEqual(self.evaluate("board.clientWidth"), 390)
+
     def test_a_jump_through_the_history_from_one_link_to_another_changes_the_puzzle(self):
         self.visit("?gift=" + code_of("10x10 0,0 R1 D1 R1|pink|"))
         self.evaluate(f"history.pushState(null, '', '?gift={code_of('10x10 0,0 R5 D4 L3|pink|')}')")
