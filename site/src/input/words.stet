@@ -59,8 +59,9 @@ pub fn status(job: Job) -> Text {
         return "{run} has nowhere to go from here. Take back a run."
       }
 
-      toward = if tip.is_forward { "Z" } else { "A" }
-      "{run} is {job.bench.puzzle.lengths[tip.index]} long. Bend it from {place(tip.at)}, toward {toward}."
+      length = job.bench.puzzle.lengths[tip.index]
+      verb = if tip.is_forward { "starts" } else { "ends" }
+      "{run} is {length} long, and {verb} at {place(tip.at)}. Bend it from there."
     }
   }
 }

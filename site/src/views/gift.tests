@@ -90,7 +90,7 @@ test "a run that's bent backward and taken back leaves the hand where it was ben
   expect seat.laid() == "↑"
   seat.tab.click("Take back")
   expect seat.message()
-    == "Run 5 is 2 long. Bend it from row 1, column 1, on the back layer, toward A."
+    == "Run 5 is 2 long, and ends at row 1, column 1, on the back layer. Bend it from there."
 }
 
 test "a sign that's too tangled to check gets no link" {

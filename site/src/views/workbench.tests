@@ -19,6 +19,13 @@ test "every cell starts open" {
   expect seat.cells() == List.filled(5, "ooooooo")
 }
 
+test "the message says which end of its run is in hand, and suggests no direction" {
+  seat = open_order("bistro")
+  expect seat.message() == "Run 1 is 3 long, and starts at row 2, column 1. Bend it from there."
+  seat.tab.click("Next end")
+  expect seat.message() == "Run 8 is 2 long, and ends at row 2, column 4. Bend it from there."
+}
+
 test "bending the snail with the keys lights it, and leads on to the next order" {
   seat = open_order("bistro")
   seat.bend("DRULDRU")
@@ -66,7 +73,7 @@ test "the board, the note and the counts follow the tube, and leave out its back
     == "The board. Rows: 3 of 3, 1 of 7, 3 of 4, 4 of 5. "
       + "Columns: 4 of 4, 2 of 2, 3 of 4, 0 of 1, 0 of 1, 2 of 3, 0 of 1, 0 of 3."
   expect seat.message()
-    == "Run 8 is 1 long. Bend it from row 4, column 8, on the back layer, toward A."
+    == "Run 8 is 1 long, and ends at row 4, column 8, on the back layer. Bend it from there."
 }
 
 test "a bend that breaks a rule is explained, and lays nothing" {
