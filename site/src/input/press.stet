@@ -24,7 +24,7 @@ pub fn press(edit job: Job, pointer: Point) -> Bool {
 
   tips = tips_under(job, pointer)
   if job.grip() is some(grip) {
-    if grip.option_under(pointer) is some(heading) and not is_hidden(grip, heading, tips) {
+    if grip.option_under(pointer) is some(heading) and not is_hidden(grip, heading, tips, pointer) {
       return job.try_bend(heading) is none
     }
 
@@ -42,9 +42,11 @@ pub fn press(edit job: Job, pointer: Point) -> Bool {
   true
 }
 
-// A loose end comes before a dotted line that only passes over or under it.
-fn is_hidden(grip: Grip, heading: Heading, tips: [Tip]) -> Bool {
-  heading.axis != :deep and tips.any(tip => tip.at != grip.at.moved(heading, grip.length))
+// A loose end comes before a dotted line that only passes over or under it. If it shares a cell
+// with the line's arrow, the press goes to the nearer of the two.
+fn is_hidden(grip: Grip, heading: Heading, tips: [Tip], pointer: Point) -> Bool {
+  to_arrow = pointer.distance_to(grip.handle(heading))
+  heading.axis != :deep and tips.any(tip => pointer.distance_to(point_of(tip.at)) < to_arrow)
 }
 
 fn set_down(edit job: Job, pointer: Point, layer: Int) -> Bool {

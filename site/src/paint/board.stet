@@ -17,14 +17,17 @@ pub fn paint(brush: Brush, board: Board) {
   if board.wanted is some(wanted) { paint_counts(brush, wanted, counts) }
   if board.held is some(run) { torch.held(brush, run) }
   paint_tube(brush, board.runs)
-  for at in board.loose_ends { torch.loose_end(brush, at) }
+  for at in board.loose_ends {
+    if not board.pins.any(pin => pin.at == at) { torch.loose_end(brush, at) }
+  }
+
   if board.grip is some(grip) {
     torch.options(brush, grip)
     if board.pulled_to is some(end) { torch.soft_glass(brush, grip.at, end) }
     torch.heat(brush, grip.at)
   }
 
-  for pin in board.pins { paint_pin(brush, pin) }
+  for pin in board.pins { paint_pin(brush, pin, is_crowded(board, pin)) }
   if board.cursor is some(at) { torch.cursor(brush, at) }
 }
 
@@ -78,10 +81,21 @@ fn paint_count(brush: Brush, center: Point, wanted: Int, count: Int) {
   brush.label("{wanted}", center, 0.42, if count == wanted { "#5fdc9a" } else { "#f4eefc" })
 }
 
-fn paint_pin(brush: Brush, pin: Pin) {
-  center = point_of(pin.at)
-  (face, ink) = if pin.at.layer == space.front { (brass, "#241703") } else { ("#050507", brass) }
-  brush.disc(center, 0.25, face)
-  brush.ring(center, 0.25, 0.035, brass)
+// Whether the other layer of a pin's cell has a pin or an arrow.
+fn is_crowded(board: Board, pin: Pin) -> Bool {
+  other = pin.at.moved(pin.at.through(), 1)
+  has_arrow = board.grip is some(grip)
+    and grip.open.any(heading => grip.handle(heading) == point_of(other))
+  has_arrow or board.pins.any(it => it.at == other)
+}
+
+// A crowded pin is smaller, and moves toward its layer's corner, so that both can be read.
+fn paint_pin(brush: Brush, pin: Pin, is_crowded: Bool) {
+  is_in_front = pin.at.layer == space.front
+  (face, ink) = if is_in_front { (brass, "#241703") } else { ("#050507", brass) }
+  (radius, step) = if is_crowded { (0.2, if is_in_front { -0.08 } else { 0.08 }) } else { (0.25, 0.0) }
+  center = point_of(pin.at).plus(Point { x: step, y: step })
+  brush.disc(center, radius, face)
+  brush.ring(center, radius, 0.035, brass)
   brush.label(pin.letter, center, 0.32, ink)
 }

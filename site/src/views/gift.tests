@@ -1,7 +1,7 @@
 import test_tabs { BrowserTab, becomes_true, css, open_blank_tab, open_tab, wait }
 import ../rules/helpers { tube_of }
 import ../rules/space { Grid }
-import ./seat { Seat }
+import ./seat { Seat, open_gift }
 
 with test_tabs
 
@@ -63,13 +63,6 @@ test "a title that's typed past the limit still makes a link that opens" {
   expect tab.texts(css(".finished h2")) == ["é".repeat(40)]
 }
 
-fn open_gift(tab: BrowserTab, path: Str) -> Seat {
-  sign = Design { tube: tube_of(path) }
-  tab.visit("/?gift={sign.code()}")
-  expect becomes_true(5s, () => tab.count(css(".note")) == 1)
-  Seat { tab, grid: sign.tube.cropped().grid }
-}
-
 test "two friends' signs each keep their own work" {
   // Both begin with the same run, so either would take the other's save.
   (hook, step) = ("10x10 0,0 R2 D2 L1", "10x10 0,0 R2 D1 R1")
@@ -110,4 +103,27 @@ test "a broken link says so, and leads to the street" {
 test "the note says so if just one cell glows" {
   tab = open_gift(open_blank_tab(), "10x10 1,1 B R1 D1").tab
   expect tab.texts(css(".note p")) == ["1 cell glows. 3 painted black."]
+}
+
+// A is in front of Z, and the arrow that leads down from it is in front of B.
+const crowded = "10x10 0,0 R2 D2 B L2 U2"
+
+test "a pin on the back layer hides neither a pin nor an arrow in its cell" {
+  seat = open_gift(open_blank_tab(), crowded)
+
+  // Each pin's face shows on the side that's nearest to the other.
+  expect seat.color(0.05, 0.03).r > 200 and seat.color(0.18, 0.2).r < 40
+
+  // The arrow's point and its right barb both show, and so does B's face.
+  expect seat.color(0.0, 2.1).r > 200 and seat.color(0.07, 2.02).r > 200
+  expect seat.color(0.11, 2.11).r < 40 and seat.color(0.44, 2.3).r < 15
+}
+
+test "an arrow and a pin that share a cell can each be tapped" {
+  seat = open_gift(open_blank_tab(), crowded)
+  seat.tap(0.3, 2.3)
+  expect seat.laid() == "" and seat.message().starts_with("Run 4 is 2 long, and ends at row 3")
+  seat.tap(-0.08, -0.08)
+  seat.tap(0.0, 2.0)
+  expect seat.laid() == "↓"
 }

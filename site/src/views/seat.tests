@@ -1,6 +1,8 @@
-import test_tabs { BrowserTab, TestColor, css, open_tab, wait }
+import test_tabs { BrowserTab, TestColor, becomes_true, css, open_tab, wait }
 import ../paint/frame { Frame, Point }
 import ../rules/catalog
+import ../rules/design { Design }
+import ../rules/helpers { tube_of }
 import ../rules/space { Grid }
 
 // A tab that shows a board, addressed by the board's cells.
@@ -11,6 +13,13 @@ pub fn open_order(id: Str) -> Seat {
   tab = open_tab("/?order={id}")
   wait(100ms)
   Seat { tab, grid: found.puzzle.grid }
+}
+
+pub fn open_gift(tab: BrowserTab, path: Str) -> Seat {
+  sign = Design { tube: tube_of(path) }
+  tab.visit("/?gift={sign.code()}")
+  expect becomes_true(5s, () => tab.count(css(".note")) == 1)
+  Seat { tab, grid: sign.tube.cropped().grid }
 }
 
 pub fn board() -> Text { css(".stage canvas") }
@@ -33,6 +42,13 @@ pub fn Seat.drag(self, cells: [(Int, Int)]) {
     if step == 0 { @tab.pointer_down() }
   }
 
+  @tab.pointer_up()
+}
+
+pub fn Seat.tap(self, x: F64, y: F64) {
+  pixel = @pixel(x, y)
+  @tab.point_at(board(), pixel.x, pixel.y)
+  @tab.pointer_down()
   @tab.pointer_up()
 }
 
