@@ -11,6 +11,8 @@ pub type Action =
   | undo
   | redo
   | hint
+  | pencil
+  | sweep(Heading)  // Drags the pencil one cell on.
   | start_over
   | pick(index: Int)
   | set_down

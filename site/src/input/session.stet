@@ -3,29 +3,38 @@ import extra/undo { History }
 import ../paint/frame { Point }
 import ../rules/bench { Bench }
 import ../rules/job { Job }
-import ../rules/space { Heading }
+import ../rules/marks { Marks }
+import ../rules/space { Heading, Spot }
 import ../rules/tube { Tube }
 import ./commands { Action }
 import ./dragging { Bendable }
+import ./pencil { Pencil }
 import ./press
 import ./words
 
 // `is_second_tap` holds while the pointer has only come down on the end that was already in hand.
 data Drag { pointer: Point, is_second_tap: Bool }
 
+// What Undo goes back to.
+pub data Version { job: Job, marks: Marks }
+
 pub type Session {
   pub readonly job: Job,
+  pub readonly marks: Marks,
+
+  // There's none while the player is bending.
+  pub readonly pencil: Pencil? = none,
 
   // A remark on the last action, which is shown in place of the usual status.
   pub readonly remark: Text? = none,
   pub readonly hints: Int = 0,
-  pub readonly history: History<Job> = History(),
+  pub readonly history: History<Version> = History(),
   answer: Tube,
   drag: Drag? = none,
 }
 
 pub fn Session.new(take bench: Bench, take answer: Tube, hints: Int = 0) -> Session {
-  Session { job: Job(bench), answer, hints }
+  Session { job: Job(bench), marks: Marks(bench.puzzle.grid), answer, hints }
 }
 
 pub fn Session.pulled_to(self) -> Point? { (try @job.grip()).pulled_to(try @drag?.pointer) }
@@ -34,7 +43,7 @@ pub fn Session.apply(edit self, action: Action) {
   // Hints count until the sign is lit, and nothing refunds one.
   spec is_bent_again = (old @job).bench.is_lit() and action == :start_over
   claim if is_bent_again {
-    @hints == 0 and @job.bench.laid().is_empty()
+    @hints == 0 and @job.bench.laid().is_empty() and @marks.is_blank()
   } else {
     @hints >= old @hints
   }
@@ -48,30 +57,59 @@ pub fn Session.apply(edit self, action: Action) {
     return
   }
 
-  // Only a change to the tube is a step to undo. A move of the hand isn't.
-  before = @job
+  // Only a change to the tube or the marks is a step to undo, and a stroke of the pencil is just
+  // one.
+  before = Version { job: @job, marks: @marks }
+  is_new_step = action is not (:undo | :redo) and @pencil?.goes_on(action) != true
   @perform(action)
-  if @job.bench != before.bench and action is not (:undo | :redo) { @history.record(before) }
+  if @job.bench == before.job.bench and @marks == before.marks { return }
+  if is_new_step { @history.record(before) }
 }
 
 fn Session.perform(edit self, action: Action) {
   // Any action but a move ends a drag, so a key that's pressed midway isn't undone by the pointer.
   drag = @drag.take()
   if action is not (:drag(_) | :release(_)) { @remark = none }
+  if edit @pencil is some(held) { held.apply(action, edit @marks) }
+  match action {
+    :undo | :redo => @retrace(action)
+    :hint => @hint()
+    :pencil => @switch_tools()
+    :start_over => {
+      @job = Job(Bench(@job.bench.puzzle))
+      @marks = Marks(@marks.grid)
+    }
+    :pick(index) => {
+      @pencil = none
+      @job.pick(index)
+    }
+    else => if @pencil is none { @bend(action, drag) }
+  }
+}
+
+fn Session.retrace(edit self, action: Action) {
+  var version = Version { job: @job, marks: @marks }
+  if action == :undo { @history.undo(edit version) } else { @history.redo(edit version) }
+  @job = version.job
+  @marks = version.marks
+}
+
+// The pencil starts where the hand is.
+fn Session.switch_tools(edit self) {
+  @pencil = if @pencil is none { Pencil(@job.spot() else Spot { x: 0, y: 0 }) } else { none }
+}
+
+fn Session.bend(edit self, action: Action, drag: Drag?) {
   match action {
     :go(heading) => @go(heading)
     :change_layer => if @job.spot() is some(spot) { @go(spot.through()) }
     :take_back => @job.take_back()
     :next_end => @job.next_tip()
-    :undo => @history.undo(edit @job)
-    :redo => @history.redo(edit @job)
-    :hint => @hint()
-    :start_over => @job = Job(Bench(@job.bench.puzzle))
-    :pick(index) => @job.pick(index)
     :set_down => if @job.hand is :placing(_, at) { @job.set_down(at) }
     :press(pointer) => @press(pointer)
     :drag(pointer) => if drag is some(held) { @move(held, pointer) }
     :release(at) => if drag is some(held) and at is some(pointer) { @release(held, pointer) }
+    else => return
   }
 }
 

@@ -1,6 +1,6 @@
 import random
 import ../paint/frame { point_of }
-import ../rules/helpers { random_tube, tube_of }
+import ../rules/helpers { drawing, random_tube, tube_of }
 import ../rules/job { Tip }
 import ../rules/puzzle { Puzzle }
 import ../rules/space { Spot }
@@ -158,17 +158,87 @@ test "scribbling on any board never hangs or panics, and can all be undone" (see
   var session = Session(Bench(Puzzle(answer, [rng.below(12), rng.below(12)])), answer)
   for _ in 0..60 {
     pointer = Point { x: rng.float() * 6.0 - 1.0, y: rng.float() * 6.0 - 1.0 }
-    session.apply(match rng.below(10) {
+    session.apply(match rng.below(11) {
       0 => :pick(rng.below(answer.runs.size))
       1 => :change_layer
       2 | 3 => :press(pointer)
       4 => :press(session.job.spot().map(spot => point_of(spot)) else pointer)
       5 => :release(pointer)
+      6 => :pencil
       else => :drag(pointer)
     })
   }
 
   if session.job.bench.is_lit() { return }
   while session.history.can_undo() { session.apply(:undo) }
-  expect session.job.bench.laid().is_empty()
+  expect session.job.bench.laid().is_empty() and session.marks.is_blank()
+}
+
+fn Session.apply_all(edit self, actions: [Action]) {
+  for action in actions { @apply(action) }
+}
+
+// The runs, and the marks in the second row.
+fn Session.state(self) -> Text { "{@letters()} {drawing(@marks)[1]}" }
+
+test "a tap or a drag of the pencil is one step of Undo, in order with the bends" {
+  var session = sit_down()
+  session.apply_all([:go(:right), :pencil])
+  session.stroke([(-1.0, 1.0), (-0.8, 1.0), (1.0, 1.0), (2.0, 1.0)])
+  session.tap(1.0, 1.0)
+  session.tap(-1.0, 1.0)
+  session.apply_all([:sweep(:right), :sweep(:right), :pencil, :go(:down), :start_over])
+  states = [
+    "------ .....",
+    "RD---- o....",
+    "R----- o....",
+    "R----- oxo..",
+    "R----- ooo..",
+    "R----- .....",
+    "------ .....",
+  ]
+
+  for state in states {
+    expect session.state() == state
+    session.apply(:undo)
+  }
+
+  for state in states.reversed() {
+    expect session.state() == state
+    session.apply(:redo)
+  }
+}
+
+test "the pencil bends nothing, until a run is picked on the note" {
+  var session = sit_down()
+  session.apply_all([:go(:right), :pencil])
+  before = session.job
+  session.apply_all([:go(:down), :change_layer, :take_back, :next_end])
+  session.stroke([(3.0, 1.0), (3.0, 3.0)])
+  expect session.job == before
+  session.apply_all([:pick(1), :go(:down), :sweep(:left)])
+  expect session.state() == "RD---- ...o."
+}
+
+test "whatever is marked, the same moves lay the same runs and light the sign" (
+  scribbles: List<Heading>,
+  moves: List<Heading>,
+) {
+  var plain = sit_down(), marked = sit_down()
+  marked.apply(:pencil)
+  for heading in scribbles { marked.apply_all([:set_down, :sweep(heading)]) }
+  marked.apply(:pencil)
+  for heading in moves {
+    plain.apply(:go(heading))
+    marked.apply(:go(heading))
+    expect marked.job == plain.job and marked.remark == plain.remark
+  }
+
+  if not marked.job.bench.is_lit() {
+    for index in reverse 0..6 { marked.apply_all([:pick(index), :take_back]) }
+    marked.apply(:pick(0))
+    for heading in [Heading.right, :down, :left, :dip, :up, :rise] { marked.apply(:go(heading)) }
+  }
+
+  expect marked.job.bench.is_lit()
 }

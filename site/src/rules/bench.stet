@@ -104,6 +104,11 @@ pub fn Bench.joint(self, joint: Int) -> Spot? {
   @run(joint - 1)?.to
 }
 
+// Whether a spot has tube or a pin.
+pub fn Bench.fills(self, spot: Spot) -> Bool {
+  @puzzle.pins.has(spot) or @runs.any(laid => laid is some(run) and run.covers(spot))
+}
+
 pub fn Bench.laid(self) -> List<Run> {
   claim every run: Run { result.has(run) == @runs.has(run) }
   claim if @is_whole() {

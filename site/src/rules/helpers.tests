@@ -1,12 +1,18 @@
 import random
 import ./bench { Bench }
 import ./design
+import ./marks { Marks }
 import ./puzzle { Puzzle }
 import ./route
 import ./space { Grid, Heading, Run, Spot }
 import ./tube { Tube }
 
 pub fn tube_of(text: Str) -> Tube { route.parse(text) else panic("{text} isn't a route") }
+
+// A row at a time, with o for glows and x for dark.
+pub fn drawing(marks: Marks) -> List<Text> {
+  marks.rows.map(row => row.map(mark => [".", "o", "x"][Int(mark)]).join(""))
+}
 
 // A tube that wanders about a small grid, with at least one run and at most `most_runs`.
 pub fn random_tube(seed: Int, most_runs: Int) -> Tube {

@@ -14,6 +14,16 @@ pub fn Grid.has(self, spot: Spot) -> Bool {
   0 <= spot.x < @width and 0 <= spot.y < @height and front <= spot.layer <= back
 }
 
+// Every spot on one layer, a row at a time.
+pub fn Grid.spots(self, layer: Int) -> List<Spot> {
+  var spots = List<Spot>()
+  for y in 0..@height {
+    for x in 0..@width { spots.push(Spot { x, y, layer }) }
+  }
+
+  spots
+}
+
 pub type Axis = across | upright | deep
 
 // A dip to the back layer is a run like any other, and so is the rise from it.
