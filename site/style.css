@@ -34,9 +34,11 @@ canvas { display: block; width: 100%; height: 100% }
 }
 
 /* The buttons and the lines of text beside a board. */
-.tools { display: grid; grid-template-columns: repeat(3, 1fr); gap: 0.4rem }
-.tools.pairs { grid-template-columns: 1fr 1fr }
-.tools > * { gap: 0.3rem; padding-inline: 0.3rem; font-size: 0.9rem; white-space: nowrap }
+.tools { display: grid; grid-template-columns: repeat(4, 1fr); gap: 0.3rem }
+.tools > * { gap: 0.2rem; padding-inline: 0.2rem; font-size: 0.85rem; white-space: nowrap }
+.tools > [aria-pressed="true"] { background: var(--pink); color: var(--night) }
+.tools.pairs { grid-template-columns: 1fr 1fr; gap: 0.4rem }
+.tools.pairs > * { gap: 0.3rem; padding-inline: 0.3rem; font-size: 0.9rem }
 .message { min-height: 3em; line-height: 1.4 }
 .message.remark { color: var(--flame) }
 .advice { padding-left: 0.8rem; border-left: 2px solid var(--blue); color: var(--dim) }

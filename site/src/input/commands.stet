@@ -33,5 +33,10 @@ pub const bending: List<Command<Action>> = [
 
 pub const solving: List<Command<Action>> = bending + [
   Command { id: :next_end, label: "Go to the next loose end", keys: "n" },
+  Command { id: :pencil, label: "Switch between bending and marking", keys: "p" },
+  Command { id: :sweep(:left), label: "Drag the pencil left", keys: "shift+left" },
+  Command { id: :sweep(:right), label: "Drag the pencil right", keys: "shift+right" },
+  Command { id: :sweep(:up), label: "Drag the pencil up", keys: "shift+up" },
+  Command { id: :sweep(:down), label: "Drag the pencil down", keys: "shift+down" },
   Command { id: :hint, label: "Take a hint", keys: "h" },
 ]

@@ -6,6 +6,7 @@ import ../rules/job { Job }
 import ../rules/marks { Marks }
 import ../rules/space { Heading, Spot }
 import ../rules/tube { Tube }
+import ../rules/work { Work }
 import ./commands { Action }
 import ./dragging { Bendable }
 import ./pencil { Pencil }
@@ -33,8 +34,25 @@ pub type Session {
   drag: Drag? = none,
 }
 
-pub fn Session.new(take bench: Bench, take answer: Tube, hints: Int = 0) -> Session {
-  Session { job: Job(bench), marks: Marks(bench.puzzle.grid), answer, hints }
+pub fn Session.new(take bench: Bench, take answer: Tube) -> Session {
+  Session.resume(Work { bench, marks: Marks(bench.puzzle.grid) }, answer)
+}
+
+pub fn Session.resume(work: Work, take answer: Tube) -> Session {
+  claim result.work() == work
+
+  Session { job: Job(work.bench), marks: work.marks, hints: work.hints, answer }
+}
+
+pub fn Session.work(self) -> Work { Work { bench: @job.bench, marks: @marks, hints: @hints } }
+
+// Takes up another tab's work. A new session has no history, so Undo can't erase that.
+pub fn Session.follow(edit self, work: Work) {
+  claim @work() == work
+
+  if work == @work() { return }
+  held = if @job.bench.is_lit() { none } else { @pencil.map(it => Pencil(it.at)) }
+  self = Session { ..Session.resume(work, @answer), pencil: held }
 }
 
 pub fn Session.pulled_to(self) -> Point? { (try @job.grip()).pulled_to(try @drag?.pointer) }

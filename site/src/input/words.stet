@@ -3,6 +3,7 @@
 import ../rules/bench { Bench }
 import ../rules/design
 import ../rules/job { Help, Job }
+import ../rules/marks { Marks }
 import ../rules/space { Heading, Spot }
 import ../rules/tube { Refusal }
 import ./sketch { Sketch }
@@ -32,6 +33,17 @@ pub table arrow(heading: Heading) -> Str {
 pub fn place(spot: Spot) -> Text {
   layer = if spot.layer == space.back { ", on the back layer" } else { "" }
   "row {spot.y + 1}, column {spot.x + 1}{layer}"
+}
+
+// Such as "1, 2 and 4".
+pub fn listed(items: [Text]) -> Text {
+  if items.size < 2 { return items.join("") }
+  "{items[..items.size - 1].join(", ")} and {items[items.size - 1]}"
+}
+
+// Such as "columns 1, 2 and 4", from numbers that count from 0.
+pub fn numbered(noun: Str, indexes: [Int]) -> Text {
+  "{noun}{if indexes.size == 1 { "" } else { "s" }} {listed(indexes.map(index => "{index + 1}"))}"
 }
 
 pub fn help(given: Help) -> Text {
@@ -66,6 +78,13 @@ pub fn status(job: Job) -> Text {
   }
 }
 
+pub fn pencil_status(at: Spot, marks: Marks, bench: Bench) -> Text {
+  mark = marks.at(at.x, at.y)
+  state = if mark == :blank { "blank" } else { "marked \"{mark.name}\"" }
+  clash = if marks.clashes(bench).has(at) { " That's a clash." } else { "" }
+  "Row {at.y + 1}, column {at.x + 1} is {state}.{clash} Tap or drag to mark cells, or press Enter."
+}
+
 pub fn sketch_status(sketch: Sketch) -> Text {
   runs = sketch.tube.runs.size
   end = place(sketch.tube.end())
@@ -84,7 +103,22 @@ pub fn sketch_status(sketch: Sketch) -> Text {
   "The flame is at {end}. That's {runs} runs so far."
 }
 
-pub fn counts(bench: Bench) -> Text {
+pub fn board(bench: Bench, marks: Marks) -> Text {
+  cells = marks.grid.spots(space.front)
+  "The board. {counts(bench)}"
+    + by_row(`Marked "glows"`, cells.filter(cell => marks.at(cell.x, cell.y) == :glows))
+    + by_row(`Marked "dark"`, cells.filter(cell => marks.at(cell.x, cell.y) == :dark))
+    + by_row("Clashes", marks.clashes(bench))
+}
+
+fn by_row(title: Str, cells: [Spot]) -> Text {
+  if cells.is_empty() { return "" }
+  var columns = Map<Int, List<Int>>()
+  for cell in cells { columns.get_or_insert(cell.y, []).push(cell.x) }
+  " {title}: {columns.map((y, xs) => "row {y + 1}, {numbered("column", xs)}").join("; ")}."
+}
+
+fn counts(bench: Bench) -> Text {
   (now, wanted) = (bench.counts(), bench.puzzle.counts)
   "Rows: {progress(now.rows, wanted.rows)}. Columns: {progress(now.columns, wanted.columns)}."
 }

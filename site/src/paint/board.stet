@@ -1,9 +1,10 @@
-// The board that a sign is bent on: its cells, its counts, the tube so far and the pins.
-import ../rules/space { Run }
+// The board that a sign is bent on: its cells, its counts, the marks, the tube so far and the pins.
+import ../rules/space { Run, Spot }
 import ../rules/tube { Counts }
 import ./brush { Brush }
 import ./frame { Point, point_of }
 import ./glass
+import ./graphite
 import ./scene { Board, Pin }
 import ./strands
 import ./torch
@@ -15,6 +16,7 @@ pub fn paint(brush: Brush, board: Board) {
   counts = tube.count_glowing(board.grid, laid)
   paint_cells(brush, board, laid, counts)
   if board.wanted is some(wanted) { paint_counts(brush, wanted, counts) }
+  paint_marks(brush, board)
   if board.held is some(run) { torch.held(brush, run) }
   paint_tube(brush, board.runs)
   for at in board.loose_ends {
@@ -29,6 +31,16 @@ pub fn paint(brush: Brush, board: Board) {
 
   for pin in board.pins { paint_pin(brush, pin, is_crowded(board, pin)) }
   if board.cursor is some(at) { torch.cursor(brush, at) }
+  if board.pencil is some(at) { graphite.pencil(brush, point_of(at)) }
+}
+
+fn paint_marks(brush: Brush, board: Board) {
+  for y, row in board.marks {
+    for x, mark in row {
+      cell = Spot { x, y }
+      graphite.paint(brush, point_of(cell), mark, board.clashes.has(cell))
+    }
+  }
 }
 
 fn paint_tube(brush: Brush, runs: [Run?]) {

@@ -69,6 +69,22 @@ pub fn Brush.tile(self, center: Point, width: F64, height: F64, color: Str) {
   @pen.fill()
 }
 
+pub fn Brush.outline(self, center: Point, width: F64, height: F64, thickness: F64, color: Str) {
+  @pen.begin_path()
+  @pen.round_rect(center.x - width / 2.0, center.y - height / 2.0, width, height, 0.1)
+  @pen.line_width = thickness
+  @pen.stroke_style = color
+  @pen.stroke()
+}
+
+// An X, whose arms go `reach` across and down from its center.
+pub fn Brush.cross(self, center: Point, reach: F64, width: F64, color: Str) {
+  for rise in [-reach, reach] {
+    ends = [center.plus(Point { x: -reach, y: -rise }), center.plus(Point { x: reach, y: rise })]
+    @line(ends, width, color)
+  }
+}
+
 // Browsers round tiny font sizes, so this sets the text large and scales it down.
 pub fn Brush.label(self, text: Str, center: Point, size: F64, color: Str) {
   @pen.save()

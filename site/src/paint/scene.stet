@@ -4,6 +4,7 @@ import ../input/grip { Grip }
 import ../input/session { Session }
 import ../input/sketch { Sketch }
 import ../rules/bench { Bench }
+import ../rules/marks { Mark }
 import ../rules/order { Glows }
 import ../rules/space { Grid, Run, Spot }
 import ../rules/tube { Counts, Tube }
@@ -26,6 +27,9 @@ pub data Board {
   runs: List<Run?>,
   pins: List<Pin>,
   wanted: Counts? = none,
+  marks: List<List<Mark>> = [],
+  clashes: List<Spot> = [],
+  pencil: Spot? = none,
   loose_ends: List<Spot> = [],
   grip: Grip? = none,
   pulled_to: Point? = none,
@@ -46,10 +50,18 @@ pub fn Board.of_bench(bench: Bench) -> Board {
 
 pub fn Board.of_session(session: Session) -> Board {
   job = session.job
-  Board {
+  board = Board {
     ..Board.of_bench(job.bench),
     wanted: job.bench.puzzle.counts,
+    marks: session.marks.rows,
+    clashes: session.marks.clashes(job.bench),
     loose_ends: job.tips().map(tip => tip.at),
+  }
+
+  // The pencil takes the flame's place.
+  if session.pencil is some(pencil) { return Board { ..board, pencil: pencil.at } }
+  Board {
+    ..board,
     grip: job.grip(),
     pulled_to: session.pulled_to(),
     held: if job.hand is :holding(index) { job.bench.run(index) } else { none },

@@ -2,12 +2,19 @@
 import json { Json }
 import storage
 import ../rules/bench { Bench }
+import ../rules/marks { Mark, Marks }
 import ../rules/order { Order }
 import ../rules/space { Run }
+import ../rules/work { Work }
 import ./crash
 
 // `fewest_hints` is none until the sign has been lit. It stays if the sign is bent again.
-data Record { runs: List<Run?> = [], hints: Int = 0, fewest_hints: Int? = none }
+data Record {
+  runs: List<Run?> = [],
+  marks: List<List<Mark>> = [],
+  hints: Int = 0,
+  fewest_hints: Int? = none,
+}
 Record is Json
 
 fn Record.score(edit self, hints: Int) { @fewest_hints = min(hints, @fewest_hints else hints) }
@@ -51,17 +58,21 @@ fn record(order: Order) -> Record { @current.orders.get(order.id) else Record {}
 
 pub fn bench(order: Order) -> Bench { Bench.restore(order.puzzle, record(order).runs) }
 
-pub fn hints(order: Order) -> Int { record(order).hints }
+pub fn work(order: Order) -> Work {
+  entry = record(order)
+  Work { bench: bench(order), marks: Marks(order.puzzle.grid, saved: entry.marks), hints: entry.hints }
+}
 
 pub fn fewest_hints(order: Order) -> Int? { record(order).fewest_hints }
 
 pub fn has_lit(order: Order) -> Bool { fewest_hints(order) is not none }
 
-pub fn save(id: Str, work: Bench, hints_taken: Int) {
+pub fn save(id: Str, latest: Work) {
   @saved.change(records => {
     edit entry = records.orders.get_or_insert(id, Record {})
-    entry.runs = work.runs
-    entry.hints = hints_taken
-    if work.is_lit() { entry.score(hints_taken) }
+    entry.runs = latest.bench.runs
+    entry.marks = if latest.marks.is_blank() { [] } else { latest.marks.rows }
+    entry.hints = latest.hints
+    if latest.bench.is_lit() { entry.score(latest.hints) }
   })
 }

@@ -34,6 +34,13 @@ pub view Help(keys: [Command<Action>], on.close) {
       "Drag from any loose end, or tap an arrow. A slanted arrow changes layers. Drag backward to take "
       "a run off. To start in the middle, pick a run on the note and then the cell where it begins."
     </p>
+    <h3>"The pencil"</h3>
+    <p>
+      "On an order or a friend's sign, Pencil switches between bending and marking. Tap a cell to take it "
+      `from blank to "glows", a pink square, to "dark", a cross, and back. A drag gives every cell the `
+      "first one's new mark. The arrow keys move the pencil, and Enter marks. Marks are notes about the "
+      `front layer, and never stop a bend. Front tube or a gold pin on a "dark" mark is a clash, in red.`
+    </p>
     <shortcuts.Sheet class="wide-only" commands={keys}/>
     <button class="primary" on.click={on.close()}>"Back to the bench"</button>
   </dialog.Dialog>

@@ -83,3 +83,25 @@ pub fn Seat.cells(self) -> List<Text> {
       .join(""),
   )
 }
+
+// The marks as they're painted: o glows, x is dark, and ! is a clash. It looks toward each cell's top
+// right corner too.
+pub fn Seat.marks(self) -> List<Text> {
+  List.filled_by(@grid.height, y => List.filled_by(@grid.width, x => @mark_at(F64(x), F64(y))).join(""))
+}
+
+fn Seat.mark_at(self, x: F64, y: F64) -> Text {
+  (edge, cross) = (@color(x + 0.26, y - 0.38), @color(x + 0.27, y - 0.27))
+  if edge.r > 190 and edge.b > 130 { return "o" }
+  if cross.g > 220 { return "!" }
+  if 100 < cross.g < 150 and cross.b > 130 { "x" } else { "." }
+}
+
+// Takes up the pencil, taps each cell, and goes back to bending.
+pub fn Seat.mark(self, cells: [(Int, Int)]) {
+  @tab.click("Pencil")
+  for (x, y) in cells { @tap(F64(x), F64(y)) }
+  @tab.click("Pencil")
+}
+
+pub fn Seat.mark_dark(self, cells: [(Int, Int)]) { @mark(cells + cells) }

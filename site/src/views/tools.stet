@@ -6,23 +6,25 @@ import ../rules/space { Spot }
 
 pub view Tools(session: Session, on.run: Action) {
   live job = session.job
+  live is_marking = session.pencil is not none
   live can_change_layer =
     @job.hand is :placing(_, _) or @job.open_headings().any(heading => heading.axis == :deep)
 
   <div class="tools">
-    <LayerTool at={@job.spot()} disabled={not @can_change_layer} on.click={on.run(:change_layer)}/>
+    <LayerTool at={@job.spot()} disabled={@is_marking or not @can_change_layer} on.click={on.run(:change_layer)}/>
     <Tool
       label="Take back"
       icon={icons.delete}
-      disabled={@job.run_behind() is none}
+      disabled={@is_marking or @job.run_behind() is none}
       on.click={on.run(:take_back)}
     />
     <Tool
       label="Next end"
       icon={icons.flame}
-      disabled={@job.tips().is_empty()}
+      disabled={@is_marking or @job.tips().is_empty()}
       on.click={on.run(:next_end)}
     />
+    <Tool label="Pencil" icon={icons.pencil} aria-pressed={@is_marking} on.click={on.run(:pencil)}/>
     <Tool
       label="Undo"
       icon={icons.undo_2}

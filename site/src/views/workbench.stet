@@ -16,30 +16,36 @@ import ./stage { Stage }
 import ./tools { Tools }
 
 pub view Workbench(order: Order) {
-  var session = Session(progress.bench(order), order.answer, hints: progress.hints(order))
+  var session = Session.resume(progress.work(order), order.answer)
   var keys = shortcuts.Listener()
   live job = @session.job
   live is_lit = @job.bench.is_lit()
+  live status = if @session.pencil is some(pencil) {
+    words.pencil_status(pencil.at, @session.marks, @job.bench)
+  } else {
+    words.status(@job)
+  }
 
-  // A new session has no history, so Undo can't erase the other tab's work.
   task follow_other_tabs {
-    restart on progress.bench(order), progress.hints(order)
+    restart on progress.work(order)
 
-    (bench, hints) = (progress.bench(order), progress.hints(order))
-    if bench == @job.bench and hints == @session.hints { return }
-    @session = Session(bench, order.answer, hints: hints)
+    @session.follow(progress.work(order))
   }
 
   fn run(action: Action) {
-    before = @session.job.bench
+    before = @session.work()
     @session.apply(action)
-    if @session.job.bench != before {
-      progress.save(order.id, @session.job.bench, @session.hints)
-      play_sound(before, @session.job.bench)
+    if @session.work() != before { progress.save(order.id, @session.work()) }
+    if @job.bench != before.bench { play_sound(before.bench, @job.bench) }
+
+    // Enter sets a run down, or marks a cell, only while the board has the focus.
+    awaits_enter = if @session.pencil is none {
+      action is :pick(_) or @job.hand is :placing(_, _)
+    } else {
+      action is :pencil | :go(_) | :sweep(_)
     }
 
-    // Enter sets a run down only while the board has the focus.
-    if action is :pick(_) or @session.job.hand is :placing(_, _) { Window.focus("board") }
+    if awaits_enter { Window.focus("board") }
   }
 
   <Room
@@ -51,7 +57,7 @@ pub view Workbench(order: Order) {
       <BarButton
         label="Start over"
         icon={icons.rotate_ccw}
-        disabled={@job.bench.laid().is_empty()}
+        disabled={@job.bench.laid().is_empty() and @session.marks.is_blank()}
         on.click={run(:start_over)}
       />
     }
@@ -65,7 +71,7 @@ pub view Workbench(order: Order) {
           }
         }
         label={
-          if @is_lit { "{order.title}, in neon" } else { "The board. {words.counts(@job.bench)}" }
+          if @is_lit { "{order.title}, in neon" } else { words.board(@job.bench, @session.marks) }
         }
         on.run={run(value)}
       />
@@ -76,7 +82,7 @@ pub view Workbench(order: Order) {
       <Note job={@job} on.pick={run(:pick(value))}/>
       <Tools session={@session} on.run={run(value)}/>
       <p class="message" class.remark={@session.remark is not none} role="status">
-        {@session.remark else words.status(@job)}
+        {@session.remark else @status}
       </p>
       <p class="advice">{order.advice}</p>
     }
