@@ -2,6 +2,7 @@
 import extra/undo { History }
 import ../paint/frame { Point }
 import ../rules/bench { Bench }
+import ../rules/hint
 import ../rules/job { Job }
 import ../rules/marks { Marks }
 import ../rules/space { Heading, Spot }
@@ -66,8 +67,8 @@ pub fn Session.apply(edit self, action: Action) {
     @hints >= old @hints
   }
 
-  // A hint that changes the tube is counted, and nothing but a hint is.
-  claim if action == :hint and @job.bench != (old @job).bench { @hints == old @hints + 1 }
+  // A hint that changes the tube or the marks is counted, and nothing but a hint is.
+  claim if action == :hint and @has_changed_from(old self) { @hints == old @hints + 1 }
   claim if action != :hint { @hints <= max(old @hints, 0) }
 
   if @job.bench.is_lit() {
@@ -82,6 +83,10 @@ pub fn Session.apply(edit self, action: Action) {
   @perform(action)
   if @job.bench == before.job.bench and @marks == before.marks { return }
   if is_new_step { @history.record(before) }
+}
+
+spec fn Session.has_changed_from(self, earlier: Session) -> Bool {
+  @job.bench != earlier.job.bench or @marks != earlier.marks
 }
 
 fn Session.perform(edit self, action: Action) {
@@ -137,7 +142,7 @@ fn Session.go(edit self, heading: Heading) {
 }
 
 fn Session.hint(edit self) {
-  help = @job.hint(@answer) else return
+  help = hint.give(edit @job, edit @marks, @answer) else return
   @hints += 1
   @remark = words.help(help)
 }

@@ -2,7 +2,8 @@
 // someone who can't see it.
 import ../rules/bench { Bench }
 import ../rules/design
-import ../rules/job { Help, Job }
+import ../rules/hint { Hint }
+import ../rules/job { Job }
 import ../rules/marks { Marks }
 import ../rules/space { Heading, Spot }
 import ../rules/tube { Refusal }
@@ -46,9 +47,14 @@ pub fn numbered(noun: Str, indexes: [Int]) -> Text {
   "{noun}{if indexes.size == 1 { "" } else { "s" }} {listed(indexes.map(index => "{index + 1}"))}"
 }
 
-pub fn help(given: Help) -> Text {
+pub fn help(given: Hint) -> Text {
   match given {
-    :lifted(count) => "The hint took back {count.with_noun("run", "runs")} that didn't belong."
+    :mended(wrong) => {
+      var deeds = List<Text>()
+      if wrong.runs > 0 { deeds.push("took back {wrong.runs.with_noun("run", "runs")}") }
+      if wrong.marks > 0 { deeds.push("rubbed out {wrong.marks.with_noun("mark", "marks")}") }
+      "The hint {listed(deeds)} that didn't belong."
+    }
     :laid(index) => "Nothing was out of place, so the hint laid run {index + 1}."
   }
 }

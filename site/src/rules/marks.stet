@@ -2,7 +2,8 @@
 // can't decide whether a run is laid or a sign lights.
 import json { Json }
 import ./bench { Bench }
-import ./space { Grid, Spot }
+import ./space { Grid, Run, Spot }
+import ./tube
 
 pub type Mark = blank | glows | dark
 pub Mark is Json
@@ -52,4 +53,18 @@ pub fn Marks.set(edit self, cell: Spot, mark: Mark) {
 // The cells that are marked dark, and yet have front tube or a front pin.
 pub fn Marks.clashes(self, bench: Bench) -> List<Spot> {
   @grid.spots(space.front).filter(cell => @at(cell.x, cell.y) == :dark and bench.fills(cell))
+}
+
+pub fn Marks.is_wrong(self, x: Int, y: Int, answer: [Run]) -> Bool {
+  match @at(x, y) {
+    :blank => false
+    :glows => not tube.glows(answer, x, y)
+    :dark => tube.glows(answer, x, y)
+  }
+}
+
+pub fn Marks.rub_out_wrong(edit self, answer: [Run]) {
+  @rows = List.filled_by(@grid.height, y => {
+    List.filled_by(@grid.width, x => if @is_wrong(x, y, answer) { Mark.blank } else { @at(x, y) })
+  })
 }

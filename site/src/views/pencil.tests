@@ -102,3 +102,30 @@ test "a save whose marks don't fit the grid keeps those that do" {
   seat.tab.store(:unsent, "progress", saved)
   expect seat.marks() == [".o.....", ".......", "xxxxxxx", ".......", "......."]
 }
+
+test "a hint rubs out wrong marks, is counted for it, and lays a run only once nothing is wrong" {
+  // The top row's first two cells don't glow, and the rest do.
+  seat = open_order("bistro")
+  seat.mark([(0, 0), (3, 0)])
+  seat.mark_dark([(1, 0), (4, 0)])
+  seat.tab.click("Hint")
+  expect seat.marks()[0] == ".x.o..." and seat.laid() == ""
+  expect seat.message() == "The hint rubbed out 2 marks that didn't belong."
+  seat.tab.click("Undo")
+  expect seat.marks()[0] == "ox.ox.."
+  seat.tab.click("Redo")
+  seat.tab.reload()
+  seat.tab.click("Hint")
+  expect seat.marks()[0] == ".x.o..." and seat.laid() == "↓"
+  seat.bend("RULDRUL")
+  expect seat.tab.is_visible("8 runs of one glass tube, bent with 2 hints.")
+}
+
+test "a hint takes off wrong runs and wrong marks together" {
+  seat = open_order("locksmith")
+  seat.bend("DRU")
+  seat.mark([(7, 0)])
+  seat.tab.click("Hint")
+  expect seat.laid() == "↓" and seat.marks()[0] == "........"
+  expect seat.message() == "The hint took back 2 runs and rubbed out 1 mark that didn't belong."
+}
