@@ -7,6 +7,12 @@ import ./tube { Refusal, Tube }
 // backward one is at its end, so that the note is followed in reverse.
 pub data Tip { index: Int, at: Spot, is_forward: Bool }
 
+// The run that a bend from this tip makes.
+pub fn Tip.run(self, heading: Heading, length: Int) -> Run {
+  run = Run { from: @at, to: @at.moved(heading, length) }
+  if @is_forward { run } else { run.reversed() }
+}
+
 pub type Hand =
   | bending(tip: Tip)
   | holding(index: Int)            // A run that's already laid has been picked.
@@ -82,8 +88,7 @@ fn Job.run_from(self, tip: Tip, heading: Heading) -> Run {
   claim outward.from == tip.at and outward.heading() == heading
   claim result.length() == @bench.puzzle.lengths[tip.index]
 
-  run = Run { from: tip.at, to: tip.at.moved(heading, @bench.puzzle.lengths[tip.index]) }
-  if tip.is_forward { run } else { run.reversed() }
+  tip.run(heading, @bench.puzzle.lengths[tip.index])
 }
 
 // The ways that the next run could go without breaking a rule.

@@ -54,7 +54,7 @@ pub fn Position.out(self) -> List<Spot> {
   })
 }
 
-fn Position.with_run(self, index: Int, run: Run) -> Position {
+pub fn Position.with_run(self, index: Int, run: Run) -> Position {
   var bench = @bench
   bench.lay(index, run) catch _ { panic("the bench was asked first") }
   Position { bench, marks: @marks }
@@ -102,4 +102,43 @@ pub fn Position.places(self, index: Int) -> List<Run> {
 
 pub fn Position.unlaid(self) -> List<Int> {
   List.filled_by(@bench.runs.size, index => index).filter(index => @bench.runs[index] is none)
+}
+
+// Whether up to `count` runs beyond this one can be given places, one after another.
+fn Position.goes_on(self, index: Int, step: Int, count: Int) -> Bool {
+  next = index + step
+  if count == 0 or not @unlaid().has(next) { return true }
+  @places(next).any(run => @with_run(next, run).goes_on(next, step, count - 1))
+}
+
+pub type Step =
+  | lay(index: Int, run: Run, dead_ends: List<Run>)
+  | mark(glowing: List<Spot>, out: List<Spot>)
+
+// The first of the nudge's reasons 2 to 4 that applies.
+pub fn Position.step(self) -> Step? {
+  all = @unlaid().map(index => (index, @places(index)))
+  for (index, places) in all {
+    if places.size == 1 { return :lay(index, places[0], []) }
+  }
+
+  (cells, counts, known, out) = (@marks.grid.spots(0), @bench.puzzle.counts, @known(0), @out())
+  for number, count in counts.rows + counts.columns {
+    rows = counts.rows.size
+    along = cells.filter(cell => if number < rows { cell.y == number } else { cell.x == number - rows })
+    left = along.filter(cell => not out.has(cell))
+    if left.size == count and left.any(cell => not known.has(cell)) {
+      return :mark(left.filter(cell => not known.has(cell)), along.filter(cell => out.has(cell)))
+    }
+  }
+
+  for size in 2..=6 {
+    for (index, places) in all {
+      if places.size != size { continue }
+      alive = places.filter(run => [1, -1].all(step => @with_run(index, run).goes_on(index, step, 3)))
+      if alive.size == 1 { return :lay(index, alive[0], places.filter(run => run != alive[0])) }
+    }
+  }
+
+  none
 }

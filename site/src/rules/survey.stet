@@ -116,3 +116,16 @@ fn Survey.within_reach(self, index: Int) -> List<Run> {
     .flat_map(from => Heading.all.map(heading => Run { from, to: from.moved(heading, length) }))
     .filter(run => @grid().has(run.to) and after.reaches(run.to))
 }
+
+// What there would be to see if a run were laid in one of its places.
+pub fn Survey.supposing(self, index: Int, run: Run) -> Survey {
+  require 0 <= index < @bench.runs.size and @bench.runs[index] is none
+
+  var bench = @bench, filled = @filled
+  bench.lay(index, run) catch _ { panic("the bench takes a run in any of its places") }
+  for spot in @grid().spots(front) + @grid().spots(back) {
+    if run.covers(spot) { filled.add(spot) }
+  }
+
+  Survey { bench, marks: @marks, filled }
+}
