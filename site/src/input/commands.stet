@@ -11,6 +11,7 @@ pub type Action =
   | undo
   | redo
   | hint
+  | nudge
   | pencil
   | sweep(Heading)  // Drags the pencil one cell on.
   | start_over

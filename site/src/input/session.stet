@@ -5,6 +5,7 @@ import ../rules/bench { Bench }
 import ../rules/hint
 import ../rules/job { Job }
 import ../rules/marks { Marks }
+import ../rules/nudge { Nudge }
 import ../rules/space { Heading, Spot }
 import ../rules/tube { Tube }
 import ../rules/work { Work }
@@ -29,6 +30,7 @@ pub type Session {
 
   // A remark on the last action, which is shown in place of the usual status.
   pub readonly remark: Text? = none,
+  pub readonly nudge: Nudge? = none,
   pub readonly hints: Int = 0,
   pub readonly history: History<Version> = History(),
   answer: Tube,
@@ -42,10 +44,13 @@ pub fn Session.new(take bench: Bench, take answer: Tube) -> Session {
 pub fn Session.resume(work: Work, take answer: Tube) -> Session {
   claim result.work() == work
 
-  Session { job: Job(work.bench), marks: work.marks, hints: work.hints, answer }
+  nudge = if work.has_nudge { some(Nudge(work.bench, work.marks, answer)) } else { none }
+  Session { job: Job(work.bench), marks: work.marks, nudge, hints: work.hints, answer }
 }
 
-pub fn Session.work(self) -> Work { Work { bench: @job.bench, marks: @marks, hints: @hints } }
+pub fn Session.work(self) -> Work {
+  Work { bench: @job.bench, marks: @marks, hints: @hints, has_nudge: @nudge is not none }
+}
 
 // Takes up another tab's work. A new session has no history, so Undo can't erase that.
 pub fn Session.follow(edit self, work: Work) {
@@ -67,9 +72,25 @@ pub fn Session.apply(edit self, action: Action) {
     @hints >= old @hints
   }
 
-  // A hint that changes the tube or the marks is counted, and nothing but a hint is.
+  // A hint that changes the tube or the marks is counted, and nothing but a hint or a nudge is.
   claim if action == :hint and @has_changed_from(old self) { @hints == old @hints + 1 }
-  claim if action != :hint { @hints <= max(old @hints, 0) }
+  claim if action is not (:hint | :nudge) { @hints <= max(old @hints, 0) }
+
+  // A nudge is counted at once and changes nothing. Carrying it out is free.
+  claim if action == :nudge and not (old @job).bench.is_lit() {
+    if old @nudge is none {
+      @hints == old @hints + 1
+        and not @has_changed_from(old self)
+        and @nudge == Nudge(@job.bench, @marks, @answer)
+    } else {
+      @hints == old @hints
+    }
+  }
+
+  // No nudge shows unless it was asked for, and one stays just until a run or a mark changes.
+  claim if action != :nudge or old @nudge is not none {
+    @nudge == if is_bent_again or @has_changed_from(old self) { none } else { old @nudge }
+  }
 
   if @job.bench.is_lit() {
     if action == :start_over { self = Session(Bench(@job.bench.puzzle), @answer) }
@@ -82,6 +103,7 @@ pub fn Session.apply(edit self, action: Action) {
   is_new_step = action is not (:undo | :redo) and @pencil?.goes_on(action) != true
   @perform(action)
   if @job.bench == before.job.bench and @marks == before.marks { return }
+  @nudge = none
   if is_new_step { @history.record(before) }
 }
 
@@ -97,6 +119,7 @@ fn Session.perform(edit self, action: Action) {
   match action {
     :undo | :redo => @retrace(action)
     :hint => @hint()
+    :nudge => @press_nudge()
     :pencil => @switch_tools()
     :start_over => {
       @job = Job(Bench(@job.bench.puzzle))
@@ -145,6 +168,15 @@ fn Session.hint(edit self) {
   help = hint.give(edit @job, edit @marks, @answer) else return
   @hints += 1
   @remark = words.help(help)
+}
+
+fn Session.press_nudge(edit self) {
+  if @nudge is some(given) {
+    @remark = given.carry_out(edit @job, edit @marks, @answer).map(help => words.help(help))
+  } else {
+    @nudge = Nudge(@job.bench, @marks, @answer)
+    @hints += 1
+  }
 }
 
 fn Session.press(edit self, pointer: Point) {

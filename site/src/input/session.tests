@@ -242,3 +242,29 @@ test "whatever is marked, the same moves lay the same runs and light the sign" (
 
   expect marked.job.bench.is_lit()
 }
+
+test "a nudge counts at once, and stays until a run or a mark changes" {
+  var session = sit_down()
+  session.apply(:nudge)
+  given = session.nudge
+  expect given is not none and session.hints == 1 and session.state() == "------ ....."
+  expect not session.history.can_undo()
+  session.apply_all([:go(:up), :undo, :start_over, :next_end, :pencil, :go(:down), :pick(0)])
+  expect session.nudge == given
+  session.apply_all(
+    each([Action.go(:right), :undo], [Action.pencil, :set_down], [Action.hint, :undo])
+  )
+  expect session.nudge is none
+}
+
+test "carrying out a nudge is free, and is one step of Undo, which doesn't refund it" {
+  var session = sit_down()
+  if each(false, true) { session.apply(:pencil) }
+  session.apply_all([:nudge, :nudge])
+  expect session.letters() == "R-----" and session.hints == 1 and session.nudge is none
+  expect session.job.index() == 1
+  session.apply(:undo)
+  expect session.letters() == "------" and session.hints == 1 and not session.history.can_undo()
+  session.apply(:nudge)
+  expect session.letters() == "------" and session.hints == 2
+}

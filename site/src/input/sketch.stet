@@ -48,7 +48,7 @@ pub fn Sketch.apply(edit self, action: Action) -> ignorable Bool {
     :set_down => @is_placing = false
     :press(pointer) => @press(pointer)
     :drag(pointer) => if was_dragging { @drag(pointer) }
-    :release(_) | :next_end | :hint | :pencil | :sweep(_) | :pick(_) => return false
+    :release(_) | :next_end | :hint | :nudge | :pencil | :sweep(_) | :pick(_) => return false
   }
 
   if not @tube.runs.is_empty() { @is_placing = false }

@@ -112,14 +112,19 @@ pub fn Job.bend(edit self, heading: Heading) {
   tip = @tip() else return
   run = @run_from(tip, heading)
   if heading.axis == :deep and run.length() != 1 { fail Refusal.wrong_length }
-  @bench.lay(tip.index, run)
-  next = if tip.is_forward {
-    Tip { index: tip.index + 1, at: run.to, is_forward: true }
+  @lay(tip.index, run, tip.is_forward)
+}
+
+// Lays any run, wherever the hand was, and goes on from it up or down the note.
+pub fn Job.lay(edit self, index: Int, run: Run, is_forward: Bool) {
+  @bench.lay(index, run)
+  next = if is_forward {
+    Tip { index: index + 1, at: run.to, is_forward: true }
   } else {
-    Tip { index: tip.index - 1, at: run.from, is_forward: false }
+    Tip { index: index - 1, at: run.from, is_forward: false }
   }
 
-  @hand = if @tips().has(next) { :bending(next) } else { :holding(tip.index) }
+  @hand = if @tips().has(next) { :bending(next) } else { :holding(index) }
 }
 
 // The run that `take_back` would lift: the one that's been picked, or the one that leads to the

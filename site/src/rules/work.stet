@@ -2,4 +2,5 @@
 import ./bench { Bench }
 import ./marks { Marks }
 
-pub data Work { bench: Bench, marks: Marks, hints: Int = 0 }
+// A nudge follows from the runs and the marks, so it's enough to know that there is one.
+pub data Work { bench: Bench, marks: Marks, hints: Int = 0, has_nudge: Bool = false }
