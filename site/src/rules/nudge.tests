@@ -28,7 +28,7 @@ test "after any muddle, nudges count the mistakes, make none, and light the sign
   })
 
   for press in 0..=answer.runs.size + glass.size {
-    if job.bench.is_lit() { return }
+    if job.bench.is_lit() { break }
     given = Nudge(job.bench, marks, answer)
     if press == 0 and wrong_runs + wrong_marks > 0 {
       expect given == :mistakes(Mistakes { runs: wrong_runs, marks: wrong_marks })
