@@ -72,11 +72,13 @@ test "two tabs that take turns save just what one tab would, if it were reloaded
   }
 }
 
-test "the help lists the keys for hints and loose ends only where they work" {
+test "the help lists the keys for hints, nudges, the pencil and loose ends only where they work" {
   (address, is_solving) = each(("/?order=bistro", true), ("/?room=studio", false))
   tab = open_tab(address)
   tab.click("How to play")
   expect tab.is_visible("Dip or rise")
   expect tab.is_visible("Take a hint") == is_solving
+  expect tab.is_visible("Take a nudge, or carry it out") == is_solving
+  expect tab.is_visible("Switch between bending and marking") == is_solving
   expect tab.is_visible("Go to the next loose end") == is_solving
 }

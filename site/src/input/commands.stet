@@ -39,5 +39,6 @@ pub const solving: List<Command<Action>> = bending + [
   Command { id: :sweep(:right), label: "Drag the pencil right", keys: "shift+right" },
   Command { id: :sweep(:up), label: "Drag the pencil up", keys: "shift+up" },
   Command { id: :sweep(:down), label: "Drag the pencil down", keys: "shift+down" },
+  Command { id: :nudge, label: "Take a nudge, or carry it out", keys: "g" },
   Command { id: :hint, label: "Take a hint", keys: "h" },
 ]

@@ -2,6 +2,7 @@
 import ../rules/space { Run, Spot }
 import ../rules/tube { Counts }
 import ./brush { Brush }
+import ./chalk
 import ./frame { Point, point_of }
 import ./glass
 import ./graphite
@@ -18,6 +19,7 @@ pub fn paint(brush: Brush, board: Board) {
   if board.wanted is some(wanted) { paint_counts(brush, wanted, counts) }
   paint_marks(brush, board)
   if board.held is some(run) { torch.held(brush, run) }
+  if board.reason is some(reason) { chalk.conclusion(brush, board.grid, reason) }
   paint_tube(brush, board.runs)
   for at in board.loose_ends {
     if not board.pins.any(pin => pin.at == at) { torch.loose_end(brush, at) }
@@ -29,6 +31,7 @@ pub fn paint(brush: Brush, board: Board) {
     torch.heat(brush, grip.at)
   }
 
+  if board.reason is some(reason) { chalk.crosses(brush, reason) }
   for pin in board.pins { paint_pin(brush, pin, is_crowded(board, pin)) }
   if board.cursor is some(at) { torch.cursor(brush, at) }
   if board.pencil is some(at) { graphite.pencil(brush, point_of(at)) }

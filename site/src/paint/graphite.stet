@@ -10,7 +10,7 @@ const pink = "#ff7ab8"
 pub fn paint(brush: Brush, center: Point, mark: Mark, is_clash: Bool) {
   if is_clash {
     brush.tile(center, 0.94, 0.94, "#d92638")
-    brush.cross(center, 0.36, 0.08, "#ffffff")
+    brush.cross(center, 0.39, 0.08, "#ffffff")
   } else if mark == :dark {
     brush.tile(center, 0.94, 0.94, "#0e0b14")
     brush.cross(center, 0.3, 0.05, "#8d84a3")

@@ -6,6 +6,7 @@ import ../input/sketch { Sketch }
 import ../rules/bench { Bench }
 import ../rules/marks { Mark }
 import ../rules/order { Glows }
+import ../rules/reason { Reason }
 import ../rules/space { Grid, Run, Spot }
 import ../rules/tube { Counts, Tube }
 import ./frame { Point }
@@ -30,6 +31,7 @@ pub data Board {
   marks: List<List<Mark>> = [],
   clashes: List<Spot> = [],
   pencil: Spot? = none,
+  reason: Reason? = none,
   loose_ends: List<Spot> = [],
   grip: Grip? = none,
   pulled_to: Point? = none,
@@ -55,6 +57,7 @@ pub fn Board.of_session(session: Session) -> Board {
     wanted: job.bench.puzzle.counts,
     marks: session.marks.rows,
     clashes: session.marks.clashes(job.bench),
+    reason: if session.nudge is some(:reason(found)) { found } else { none },
     loose_ends: job.tips().map(tip => tip.at),
   }
 

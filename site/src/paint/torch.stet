@@ -16,16 +16,16 @@ pub fn options(brush: Brush, grip: Grip) {
     brush.pen.set_line_dash(List<F64>())
     brush.disc(handle, 0.21, "#1b1208")
     brush.ring(handle, 0.21, 0.035, flame)
-    arrow(brush, handle, heading)
+    arrow(brush, handle, heading, flame)
   }
 }
 
-fn arrow(brush: Brush, center: Point, heading: Heading) {
+pub fn arrow(brush: Brush, center: Point, heading: Heading, color: Str) {
   ahead = center.toward(center.plus(point_of(Spot { x: 0, y: 0 }.moved(heading, 1))), 0.11)
   (dx, dy) = (ahead.x - center.x, ahead.y - center.y)
-  brush.line([Point { x: center.x - dx, y: center.y - dy }, ahead], 0.04, flame)
+  brush.line([Point { x: center.x - dx, y: center.y - dy }, ahead], 0.04, color)
   for side in [-0.8, 0.8] {
-    brush.line([Point { x: center.x + dy * side, y: center.y - dx * side }, ahead], 0.04, flame)
+    brush.line([Point { x: center.x + dy * side, y: center.y - dx * side }, ahead], 0.04, color)
   }
 }
 

@@ -13,6 +13,7 @@ data Record {
   runs: List<Run?> = [],
   marks: List<List<Mark>> = [],
   hints: Int = 0,
+  has_nudge: Bool = false,
   fewest_hints: Int? = none,
 }
 Record is Json
@@ -60,7 +61,7 @@ pub fn bench(order: Order) -> Bench { Bench.restore(order.puzzle, record(order).
 
 pub fn work(order: Order) -> Work {
   entry = record(order)
-  Work { bench: bench(order), marks: Marks(order.puzzle.grid, saved: entry.marks), hints: entry.hints }
+  Work { bench: bench(order), marks: Marks(order.puzzle.grid, saved: entry.marks), hints: entry.hints, has_nudge: entry.has_nudge }
 }
 
 pub fn fewest_hints(order: Order) -> Int? { record(order).fewest_hints }
@@ -73,6 +74,7 @@ pub fn save(id: Str, latest: Work) {
     entry.runs = latest.bench.runs
     entry.marks = if latest.marks.is_blank() { [] } else { latest.marks.rows }
     entry.hints = latest.hints
+    entry.has_nudge = latest.has_nudge
     if latest.bench.is_lit() { entry.score(latest.hints) }
   })
 }

@@ -41,6 +41,13 @@ pub view Help(keys: [Command<Action>], on.close) {
       "first one's new mark. The arrow keys move the pencil, and Enter marks. Marks are notes about the "
       `front layer, and never stop a bend. Front tube or a gold pin on a "dark" mark is a clash, in red.`
     </p>
+    <h3>"Nudges and hints"</h3>
+    <p>
+      "Nudge gives a reason for the next step, from the puzzle, your runs and your marks. It shows a run's "
+      "place or a line's cells in blue, and crosses out dead ends and cells that can't glow. If something "
+      "is wrong, it says how much, but not what. Press it again to have it carried out, for free. Hint "
+      "takes off wrong runs and marks, or else lays a run. Each nudge or hint counts as one hint."
+    </p>
     <shortcuts.Sheet class="wide-only" commands={keys}/>
     <button class="primary" on.click={on.close()}>"Back to the bench"</button>
   </dialog.Dialog>

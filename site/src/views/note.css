@@ -53,6 +53,7 @@ li { margin: 0 }
 .run small { color: inherit; font-size: 0.7rem; line-height: 1 }
 .run.laid { border-color: transparent; background: #f7a8cc }
 .run.painted { background: #1a161f; color: #e8e0f0 }
+.run.nudged { border-color: transparent; background: var(--blue) }
 .run[aria-current="true"] { box-shadow: 0 0 0 2.5px #e06a00, 0 0 0.7rem 2px rgb(255 140 40 / 0.8) }
 .run:focus-visible { outline-color: var(--ink) }
 

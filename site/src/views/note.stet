@@ -4,7 +4,8 @@ import ../rules/job { Job }
 import ../rules/puzzle { Puzzle }
 import ../rules/space
 
-pub view Note(job: Job, on.pick: Int) {
+// `nudged` is the run that a nudge is about.
+pub view Note(job: Job, nudged: Int?, on.pick: Int) {
   puzzle = job.bench.puzzle
 
   <section class="note" aria-label="The sign maker's note">
@@ -12,7 +13,7 @@ pub view Note(job: Job, on.pick: Int) {
     <ol>
       <Pin puzzle={puzzle} joint={0}/>
       for index in 0..puzzle.lengths.size {
-        <li><Run job={job} index={index} on.click={on.pick(index)}/></li>
+        <li><Run job={job} index={index} is_nudged={nudged == index} on.click={on.pick(index)}/></li>
         <Pin puzzle={puzzle} joint={index + 1}/>
       }
     </ol>
@@ -28,7 +29,7 @@ pub view Note(job: Job, on.pick: Int) {
 }
 
 // Once a run is laid, its direction is penciled in under its length.
-view Run(job: Job, index: Int, ...button) {
+view Run(job: Job, index: Int, is_nudged: Bool, ...button) {
   length = job.bench.puzzle.lengths[index]
   laid = job.bench.run(index)
   heading = laid?.heading()
@@ -37,6 +38,7 @@ view Run(job: Job, index: Int, ...button) {
     class="run"
     class.laid={laid is not none}
     class.painted={laid is some(run) and not run.is_glowing()}
+    class.nudged={is_nudged}
     aria-current={job.index() == index}
     aria-label="Run {index + 1}, length {length}{heading.map(it => ", {it.name}") else ""}"
     ...

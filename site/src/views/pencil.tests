@@ -14,21 +14,21 @@ test "marks are drawn, clash with the tube, are undone in order, and don't keep 
   expect tab.name_of(board()) == counts + ` Marked "glows": row 5, columns 1, 2, 3, 4, 5, 6 and 7.`
   expect seat.color(-1.32, 4.0).g < 40
   seat.tap(1.0, 4.0)
-  expect seat.marks()[4] == "oxooooo"
+  expect seat.marks_in(4) == "oxooooo"
   expect seat.message().starts_with(`Row 5, column 2 is marked "dark".`)
 
   tab.click("Pencil")
   seat.bend("R")
-  expect seat.laid() == "↓ →" and seat.marks()[4] == "o!ooooo"
+  expect seat.laid() == "↓ →" and seat.marks_in(4) == "o!ooooo"
   expect tab.name_of(board()).ends_with(`Marked "dark": row 5, column 2. Clashes: row 5, column 2.`)
   for row in ["oxooooo", "ooooooo", "......."] {
     tab.click("Undo")
-    expect seat.laid() == "↓" and seat.marks()[4] == row
+    expect seat.laid() == "↓" and seat.marks_in(4) == row
   }
 
   for _ in 0..3 { tab.click("Redo") }
   tab.reload()
-  expect seat.laid() == "↓ →" and seat.marks()[4] == "o!ooooo"
+  expect seat.laid() == "↓ →" and seat.marks_in(4) == "o!ooooo"
   seat.bend("ULDRUL")
   expect tab.is_visible("8 runs of one glass tube, bent with no hints.")
   tab.click("Bend it again")
@@ -40,7 +40,7 @@ test "marks are drawn, clash with the tube, are undone in order, and don't keep 
 test "a front pin on a dark mark clashes, and a back pin doesn't" {
   seat = open_order("diner")
   seat.mark_dark([(0, 3), (5, 5)])
-  expect seat.marks()[3] == "!......." and seat.marks()[5] == ".....x.."
+  expect seat.marks_in(3) == "!......." and seat.marks_in(5) == ".....x.."
 }
 
 test "the keys can mark, even after a button has taken the focus" {
@@ -80,9 +80,9 @@ test "Start over clears the marks, even if no run is laid, and can be undone" {
   seat = open_order("bistro")
   seat.mark([(2, 0)])
   seat.tab.click("Start over")
-  expect seat.marks()[0] == "......." and seat.tab.is_disabled("Start over")
+  expect seat.marks_in(0) == "......." and seat.tab.is_disabled("Start over")
   seat.tab.click("Undo")
-  expect seat.marks()[0] == "..o...."
+  expect seat.marks_in(0) == "..o...."
 }
 
 test "tabs follow each other's marks, keep their own pencils, and don't undo each other's" {
@@ -92,7 +92,7 @@ test "tabs follow each other's marks, keep their own pencils, and don't undo eac
   second.mark([(2, 0)])
   expect first.tab.is_disabled("Undo")
   first.tap(2.0, 0.0)
-  expect first.marks()[0] == ".ox...." and second.marks()[0] == ".ox...."
+  expect first.marks_in(0) == ".ox...." and second.marks_in(0) == ".ox...."
 }
 
 test "a save whose marks don't fit the grid keeps those that do" {
@@ -109,14 +109,14 @@ test "a hint rubs out wrong marks, is counted for it, and lays a run only once n
   seat.mark([(0, 0), (3, 0)])
   seat.mark_dark([(1, 0), (4, 0)])
   seat.tab.click("Hint")
-  expect seat.marks()[0] == ".x.o..." and seat.laid() == ""
+  expect seat.marks_in(0) == ".x.o..." and seat.laid() == ""
   expect seat.message() == "The hint rubbed out 2 marks that didn't belong."
   seat.tab.click("Undo")
-  expect seat.marks()[0] == "ox.ox.."
+  expect seat.marks_in(0) == "ox.ox.."
   seat.tab.click("Redo")
   seat.tab.reload()
   seat.tab.click("Hint")
-  expect seat.marks()[0] == ".x.o..." and seat.laid() == "↓"
+  expect seat.marks_in(0) == ".x.o..." and seat.laid() == "↓"
   seat.bend("RULDRUL")
   expect seat.tab.is_visible("8 runs of one glass tube, bent with 2 hints.")
 }
@@ -126,6 +126,6 @@ test "a hint takes off wrong runs and wrong marks together" {
   seat.bend("DRU")
   seat.mark([(7, 0)])
   seat.tab.click("Hint")
-  expect seat.laid() == "↓" and seat.marks()[0] == "........"
+  expect seat.laid() == "↓" and seat.marks_in(0) == "........"
   expect seat.message() == "The hint took back 2 runs and rubbed out 1 mark that didn't belong."
 }

@@ -86,14 +86,16 @@ pub fn Seat.cells(self) -> List<Text> {
 
 // The marks as they're painted: o glows, x is dark, and ! is a clash. It looks toward each cell's top
 // right corner too.
-pub fn Seat.marks(self) -> List<Text> {
-  List.filled_by(@grid.height, y => List.filled_by(@grid.width, x => @mark_at(F64(x), F64(y))).join(""))
+pub fn Seat.marks(self) -> List<Text> { List.filled_by(@grid.height, y => @marks_in(y)) }
+
+pub fn Seat.marks_in(self, row: Int) -> Text {
+  List.filled_by(@grid.width, x => @mark_at(F64(x), F64(row))).join("")
 }
 
 fn Seat.mark_at(self, x: F64, y: F64) -> Text {
   (edge, cross) = (@color(x + 0.26, y - 0.38), @color(x + 0.27, y - 0.27))
   if edge.r > 190 and edge.b > 130 { return "o" }
-  if cross.g > 220 { return "!" }
+  if @color(x + 0.39, y - 0.39).g > 220 { return "!" }
   if 100 < cross.g < 150 and cross.b > 130 { "x" } else { "." }
 }
 

@@ -37,6 +37,7 @@ pub view Tools(session: Session, on.run: Action) {
       disabled={not session.history.can_redo()}
       on.click={on.run(:redo)}
     />
+    <Tool label="Nudge" icon={icons.footprints} on.click={on.run(:nudge)}/>
     <Tool label="Hint" icon={icons.lightbulb} on.click={on.run(:hint)}/>
   </div>
 }

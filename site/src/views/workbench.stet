@@ -2,6 +2,7 @@
 import icons
 import widgets/shortcuts
 import ../input/commands { Action }
+import ../input/reasons
 import ../input/session { Session }
 import ../input/words
 import ../paint/scene { Board }
@@ -20,6 +21,7 @@ pub view Workbench(order: Order) {
   var keys = shortcuts.Listener()
   live job = @session.job
   live is_lit = @job.bench.is_lit()
+  live nudged = if @session.nudge is some(:reason(:place(found))) { some(found.index) } else { none }
   live status = if @session.pencil is some(pencil) {
     words.pencil_status(pencil.at, @session.marks, @job.bench)
   } else {
@@ -40,7 +42,7 @@ pub view Workbench(order: Order) {
 
     // Enter sets a run down, or marks a cell, only while the board has the focus.
     awaits_enter = if @session.pencil is none {
-      action is :pick(_) or @job.hand is :placing(_, _)
+      action is :pick(_) or (@job.hand is :placing(_, _) and action != :nudge)
     } else {
       action is :pencil | :go(_) | :sweep(_)
     }
@@ -79,12 +81,22 @@ pub view Workbench(order: Order) {
     if @is_lit {
       <Finished order={order} hints={@session.hints} on.again={run(:start_over)}/>
     } else {
-      <Note job={@job} on.pick={run(:pick(value))}/>
+      <Note job={@job} nudged={@nudged} on.pick={run(:pick(value))}/>
       <Tools session={@session} on.run={run(value)}/>
-      <p class="message" class.remark={@session.remark is not none} role="status">
-        {@session.remark else @status}
-      </p>
-      <p class="advice">{order.advice}</p>
+      <div class="sayings">
+        <div role="status">
+          if @session.nudge is some(given) {
+            <div class="nudge">
+              <p class="reason">{reasons.explain(given, order.puzzle, @session.marks)}</p>
+              <p class="offer">{reasons.offer(given)}</p>
+            </div>
+          }
+        </div>
+        <p class="message" class.remark={@session.remark is not none} role="status">
+          {@session.remark else @status}
+        </p>
+        if @session.nudge is none { <p class="advice">{order.advice}</p> }
+      </div>
     }
   </Room>
 }
