@@ -89,6 +89,22 @@ class Tests(InChromium):
         link = self.wait_for("document.querySelector('#link')?.value")
         self.assertEqual(link.split("=")[1], code_of("10x10 1,1 R3 D2 L2|green|Hook"))
 
+    def test_marks_and_a_nudge_outlast_a_crash(self):
+        gift = "?gift=" + code_of("10x10 0,0 R2 D2 B L2 U2|pink|")
+        self.visit("?order=bistro")
+        self.press("g")
+        self.visit(gift)
+        self.press("pD**D**")
+        self.crash()
+
+        self.visit(gift)
+        self.press("RDBLg")
+        self.assertTrue(self.evaluate("board.ariaLabel").endswith('"dark": row 2, column 1; row 3, column 1.'))
+        self.assertTrue(self.text(".nudge").startswith("Run 5 has only one place."))
+        self.visit("?order=bistro")
+        self.press("gRULDRUL")
+        self.shows(".finished p", "It's lit!", "8 runs of one glass tube, bent with 1 hint.")
+
     def test_the_shelf_outlasts_a_crash_and_so_does_a_removal(self):
         self.visit("?room=studio")
         for route in ["*RRRDDLL", "*DR", "*D"]:

@@ -61,6 +61,12 @@ class Tests(InChromium):
         self.wait_for("!!document.querySelector('.shelf li') && document.documentElement.scrollHeight > innerHeight")
         self.assertEqual(self.evaluate("board.clientWidth"), 390)
 
+    def test_the_room_for_a_nudge_brings_no_scroll_bar_that_narrows_the_board(self):
+        self.send("Emulation.setDeviceMetricsOverride", width=390, height=760, deviceScaleFactor=1, mobile=False)
+        self.visit("?order=bistro")
+        self.wait_for("document.documentElement.scrollHeight > innerHeight")
+        self.assertEqual(self.evaluate("[board.clientWidth, board.clientHeight]"), [390, 380])
+
     def test_a_jump_through_the_history_from_one_link_to_another_changes_the_puzzle(self):
         self.visit("?gift=" + code_of("10x10 0,0 R1 D1 R1|pink|"))
         self.evaluate(f"history.pushState(null, '', '?gift={code_of('10x10 0,0 R5 D4 L3|pink|')}')")

@@ -1,6 +1,8 @@
 import ./bench { Bench }
 import ./catalog
+import ./helpers { random_sign }
 import ./marks { Marks }
+import ./puzzle { Puzzle }
 import ./slow_nudge { Position, Step, random_position }
 import ./tube { Tube }
 
@@ -48,4 +50,23 @@ test "on each order, each reason is the slow model's, and is true" {
     Position { bench: Bench(order.puzzle), marks: Marks(order.puzzle.grid) },
     order.answer,
   )
+}
+
+test "on the studio's longest signs, each reason is true" {
+  set_time_limit(2m)
+  answer = random_sign(each(0..4))
+  var bench = Bench(Puzzle(answer, [])), marks = Marks(answer.grid)
+  while bench.runs.find(none) is some(first) {
+    match find(Survey(bench, marks)) {
+      some(:line(it)) => for cell in it.glowing {
+        expect tube.glows(answer.runs, cell.x, cell.y)
+        marks.set(cell, :glows)
+      }
+      some(:place(it)) => {
+        expect it.run == answer.runs[it.index]
+        bench.lay(it.index, it.run)
+      }
+      none => bench.lay(first, answer.runs[first])
+    }
+  }
 }
