@@ -51,8 +51,14 @@ pub fn help(given: Hint) -> Text {
   match given {
     :mended(wrong) => {
       var deeds = List<Text>()
-      if wrong.runs > 0 { deeds.push("took back {wrong.runs.with_noun("run", "runs")}") }
-      if wrong.marks > 0 { deeds.push("rubbed out {wrong.marks.with_noun("mark", "marks")}") }
+      if wrong.runs > 0 {
+        deeds.push("took back {wrong.runs.with_noun("run", "runs")}")
+      }
+
+      if wrong.marks > 0 {
+        deeds.push("rubbed out {wrong.marks.with_noun("mark", "marks")}")
+      }
+
       "The hint {listed(deeds)} that didn't belong."
     }
     :laid(index) => "Nothing was out of place, so the hint laid run {index + 1}."

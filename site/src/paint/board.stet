@@ -99,8 +99,8 @@ fn paint_count(brush: Brush, center: Point, wanted: Int, count: Int) {
 // Whether the other layer of a pin's cell has a pin or an arrow.
 fn is_crowded(board: Board, pin: Pin) -> Bool {
   other = pin.at.moved(pin.at.through(), 1)
-  has_arrow = board.grip is some(grip)
-    and grip.open.any(heading => grip.handle(heading) == point_of(other))
+  has_arrow =
+    board.grip is some(grip) and grip.open.any(heading => grip.handle(heading) == point_of(other))
   has_arrow or board.pins.any(it => it.at == other)
 }
 
@@ -108,7 +108,12 @@ fn is_crowded(board: Board, pin: Pin) -> Bool {
 fn paint_pin(brush: Brush, pin: Pin, is_crowded: Bool) {
   is_in_front = pin.at.layer == space.front
   (face, ink) = if is_in_front { (brass, "#241703") } else { ("#050507", brass) }
-  (radius, step) = if is_crowded { (0.2, if is_in_front { -0.08 } else { 0.08 }) } else { (0.25, 0.0) }
+  (radius, step) = if is_crowded {
+    (0.2, if is_in_front { -0.08 } else { 0.08 })
+  } else {
+    (0.25, 0.0)
+  }
+
   center = point_of(pin.at).plus(Point { x: step, y: step })
   brush.disc(center, radius, face)
   brush.ring(center, radius, 0.035, brass)

@@ -34,7 +34,14 @@ fn outward(run: Run, found: Placing) -> Run {
 // A dip is too short to see, so it's drawn out to where its arrow would be, and a rise likewise.
 fn course(run: Run) -> [Point; 2] {
   (from, to) = (point_of(run.from), point_of(run.to))
-  [from, if run.from.layer == run.to.layer { to } else { from.toward(to, if run.from.layer == space.front { 0.76 } else { 0.82 }) }]
+  [
+    from,
+    if run.from.layer == run.to.layer {
+      to
+    } else {
+      from.toward(to, if run.from.layer == space.front { 0.76 } else { 0.82 })
+    },
+  ]
 }
 
 // A place is a hollow tube, which is black inside if it would be painted.
@@ -58,7 +65,8 @@ fn paint_line(brush: Brush, grid: Grid, found: Filling) {
 
   // The frame takes in the line's count.
   match found.along {
-    :row(y) => brush.outline(Point { x: width / 2.0 - 0.94, y: F64(y) }, width + 0.88, 1.0, 0.07, blue)
+    :row(y) =>
+      brush.outline(Point { x: width / 2.0 - 0.94, y: F64(y) }, width + 0.88, 1.0, 0.07, blue)
     :column(x) =>
       brush.outline(Point { x: F64(x), y: height / 2.0 - 0.94 }, 1.0, height + 0.88, 0.07, blue)
   }

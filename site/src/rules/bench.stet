@@ -118,6 +118,11 @@ pub fn Bench.laid(self) -> List<Run> {
   @runs.filter_map(run => run)
 }
 
+// Every run that's laid is where this answer has it.
+pub spec fn Bench.leads_to(self, answer: [Run]) -> Bool {
+  @puzzle.is_answer(answer) and every index, laid in @runs { laid is none or laid == answer[index] }
+}
+
 pub fn Bench.counts(self) -> Counts {
   claim result.are_met_by(@puzzle.grid, @laid())
 

@@ -117,6 +117,14 @@ pub fn Job.bend(edit self, heading: Heading) {
 
 // Lays any run, wherever the hand was, and goes on from it up or down the note.
 pub fn Job.lay(edit self, index: Int, run: Run, is_forward: Bool) {
+  require 0 <= index < @bench.runs.size
+  claim succeeds == ((old @bench).refusal(index, run) is none)
+  claim if fails {
+    identical(self, old self)
+  } else {
+    @bench.runs == (old @bench).runs.with_item_at(index, run)
+  }
+
   @bench.lay(index, run)
   next = if is_forward {
     Tip { index: index + 1, at: run.to, is_forward: true }
@@ -242,6 +250,11 @@ pub fn Job.hint(edit self, answer: Tube) -> Help? {
   }
 
   claim if result is none { @bench == old @bench }
+  claim if result is not some(:lifted(_)) {
+    every index, run in answer.runs {
+      (old @bench).run(index) is none or (old @bench).run(index) == run
+    }
+  }
 
   var lifted = 0
   for index, run in answer.runs {
@@ -251,7 +264,12 @@ pub fn Job.hint(edit self, answer: Tube) -> Help? {
       }
 
     invariant every other, laid in @bench.runs { laid is none or laid == (old @bench).runs[other] }
-    invariant if lifted == 0 { @bench == old @bench }
+    invariant if lifted == 0 {
+      @bench == old @bench and every other in 0..index {
+        @bench.run(other) is none or @bench.run(other) == answer.runs[other]
+      }
+    }
+
     invariant @bench.puzzle == (old @bench).puzzle
     invariant if is_its_answer {
       every other, laid in @bench.runs {

@@ -3,7 +3,7 @@
 import json { Json }
 import ./bench { Bench }
 import ./space { Grid, Run, Spot }
-import ./tube
+import ./tube { has_glass }
 
 pub type Mark = blank | glows | dark
 pub Mark is Json
@@ -55,7 +55,20 @@ pub fn Marks.clashes(self, bench: Bench) -> List<Spot> {
   @grid.spots(space.front).filter(cell => @at(cell.x, cell.y) == :dark and bench.fills(cell))
 }
 
+pub spec fn Marks.is_true(self, x: Int, y: Int, answer: [Run]) -> Bool {
+  (if @at(x, y) == :glows { has_glass(answer, x, y, space.front) })
+    and (if @at(x, y) == :dark { not has_glass(answer, x, y, space.front) })
+}
+
+pub spec fn Marks.are_true_of(self, answer: [Run]) -> Bool {
+  every y in 0..@grid.height {
+    every x in 0..@grid.width { @is_true(x, y, answer) }
+  }
+}
+
 pub fn Marks.is_wrong(self, x: Int, y: Int, answer: [Run]) -> Bool {
+  claim result == not @is_true(x, y, answer)
+
   match @at(x, y) {
     :blank => false
     :glows => not tube.glows(answer, x, y)
@@ -64,6 +77,15 @@ pub fn Marks.is_wrong(self, x: Int, y: Int, answer: [Run]) -> Bool {
 }
 
 pub fn Marks.rub_out_wrong(edit self, answer: [Run]) {
+  claim @grid == old @grid
+  claim every y in 0..@grid.height {
+    every x in 0..@grid.width {
+      @at(x, y) == if (old self).is_true(x, y, answer) { (old self).at(x, y) } else { :blank }
+    }
+  }
+
+  claim if (old self).are_true_of(answer) { self == old self }
+
   @rows = List.filled_by(@grid.height, y => {
     List.filled_by(@grid.width, x => if @is_wrong(x, y, answer) { Mark.blank } else { @at(x, y) })
   })

@@ -17,12 +17,16 @@ pub fn random_position(seed: Int) -> (Position, Tube) {
   var bench = Bench(Puzzle(answer, [rng.below(30)])), marks = Marks(answer.grid)
   (runs_in_ten, marks_in_ten) = (rng.below(4), rng.below(4))
   for index, run in answer.runs {
-    if rng.below(10) < runs_in_ten { bench.lay(index, run) catch _ { panic("an answer fits") } }
+    if rng.below(10) < runs_in_ten {
+      bench.lay(index, run) catch _ { panic("an answer fits") }
+    }
   }
 
   glass = answer.runs.flat_map(run => spots_of(run))
   for cell in answer.grid.spots(0) {
-    if rng.below(10) < marks_in_ten { marks.set(cell, if glass.has(cell) { :glows } else { :dark }) }
+    if rng.below(10) < marks_in_ten {
+      marks.set(cell, if glass.has(cell) { :glows } else { :dark })
+    }
   }
 
   (Position { bench, marks }, answer)
@@ -125,7 +129,8 @@ pub fn Position.step(self) -> Step? {
   (cells, counts, known, out) = (@marks.grid.spots(0), @bench.puzzle.counts, @known(0), @out())
   for number, count in counts.rows + counts.columns {
     rows = counts.rows.size
-    along = cells.filter(cell => if number < rows { cell.y == number } else { cell.x == number - rows })
+    along =
+      cells.filter(cell => if number < rows { cell.y == number } else { cell.x == number - rows })
     left = along.filter(cell => not out.has(cell))
     if left.size == count and left.any(cell => not known.has(cell)) {
       return :mark(left.filter(cell => not known.has(cell)), along.filter(cell => out.has(cell)))
@@ -135,8 +140,11 @@ pub fn Position.step(self) -> Step? {
   for size in 2..=6 {
     for (index, places) in all {
       if places.size != size { continue }
-      alive = places.filter(run => [1, -1].all(step => @with_run(index, run).goes_on(index, step, 3)))
-      if alive.size == 1 { return :lay(index, alive[0], places.filter(run => run != alive[0])) }
+      alive =
+        places.filter(run => [1, -1].all(step => @with_run(index, run).goes_on(index, step, 3)))
+      if alive.size == 1 {
+        return :lay(index, alive[0], places.filter(run => run != alive[0]))
+      }
     }
   }
 

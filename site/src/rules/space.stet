@@ -16,6 +16,10 @@ pub fn Grid.has(self, spot: Spot) -> Bool {
 
 // Every spot on one layer, a row at a time.
 pub fn Grid.spots(self, layer: Int) -> List<Spot> {
+  claim every spot: Spot {
+    result.has(spot) == (0 <= spot.x < @width and 0 <= spot.y < @height and spot.layer == layer)
+  }
+
   var spots = List<Spot>()
   for y in 0..@height {
     for x in 0..@width { spots.push(Spot { x, y, layer }) }

@@ -16,6 +16,7 @@ data Record {
   has_nudge: Bool = false,
   fewest_hints: Int? = none,
 }
+
 Record is Json
 
 fn Record.score(edit self, hints: Int) { @fewest_hints = min(hints, @fewest_hints else hints) }
@@ -61,7 +62,12 @@ pub fn bench(order: Order) -> Bench { Bench.restore(order.puzzle, record(order).
 
 pub fn work(order: Order) -> Work {
   entry = record(order)
-  Work { bench: bench(order), marks: Marks(order.puzzle.grid, saved: entry.marks), hints: entry.hints, has_nudge: entry.has_nudge }
+  Work {
+    bench: bench(order),
+    marks: Marks(order.puzzle.grid, saved: entry.marks),
+    hints: entry.hints,
+    has_nudge: entry.has_nudge,
+  }
 }
 
 pub fn fewest_hints(order: Order) -> Int? { record(order).fewest_hints }

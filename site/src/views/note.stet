@@ -13,7 +13,9 @@ pub view Note(job: Job, nudged: Int?, on.pick: Int) {
     <ol>
       <Pin puzzle={puzzle} joint={0}/>
       for index in 0..puzzle.lengths.size {
-        <li><Run job={job} index={index} is_nudged={nudged == index} on.click={on.pick(index)}/></li>
+        <li>
+          <Run job={job} index={index} is_nudged={nudged == index} on.click={on.pick(index)}/>
+        </li>
         <Pin puzzle={puzzle} joint={index + 1}/>
       }
     </ol>

@@ -84,8 +84,8 @@ pub fn Seat.cells(self) -> List<Text> {
   )
 }
 
-// The marks as they're painted: o glows, x is dark, and ! is a clash. It looks toward each cell's top
-// right corner too.
+// The marks as they're painted: o glows, x is dark, and ! is a clash. It looks toward each cell's
+// top right corner too.
 pub fn Seat.marks(self) -> List<Text> { List.filled_by(@grid.height, y => @marks_in(y)) }
 
 pub fn Seat.marks_in(self, row: Int) -> Text {

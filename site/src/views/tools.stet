@@ -11,7 +11,11 @@ pub view Tools(session: Session, on.run: Action) {
     @job.hand is :placing(_, _) or @job.open_headings().any(heading => heading.axis == :deep)
 
   <div class="tools">
-    <LayerTool at={@job.spot()} disabled={@is_marking or not @can_change_layer} on.click={on.run(:change_layer)}/>
+    <LayerTool
+      at={@job.spot()}
+      disabled={@is_marking or not @can_change_layer}
+      on.click={on.run(:change_layer)}
+    />
     <Tool
       label="Take back"
       icon={icons.delete}

@@ -21,7 +21,12 @@ pub view Workbench(order: Order) {
   var keys = shortcuts.Listener()
   live job = @session.job
   live is_lit = @job.bench.is_lit()
-  live nudged = if @session.nudge is some(:reason(:place(found))) { some(found.index) } else { none }
+  live nudged = if @session.nudge is some(:reason(:place(found))) {
+    some(found.index)
+  } else {
+    none
+  }
+
   live status = if @session.pencil is some(pencil) {
     words.pencil_status(pencil.at, @session.marks, @job.bench)
   } else {
