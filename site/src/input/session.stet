@@ -92,6 +92,26 @@ pub fn Session.apply(edit self, action: Action) {
     @nudge == if is_bent_again or @has_changed_from(old self) { none } else { old @nudge }
   }
 
+  // The pencil changes no run, and whatever is marked, a bend does just what it would on the job.
+  claim if old @pencil is not none
+      and action is :go(_) | :sweep(_) | :set_down | :press(_) | :drag(_) | :release(_) {
+    @job == old @job
+  }
+
+  claim if action is :go(heading)
+      and old @pencil is none
+      and (old @job).tip() is some(tip)
+      and not (old @job).bench.is_lit() {
+    run = tip.run(heading, @job.bench.puzzle.lengths[tip.index])
+    was = (old @job).bench
+    @job.bench.runs
+      == if was.refusal(tip.index, run) is none {
+        was.runs.with_item_at(tip.index, run)
+      } else {
+        was.runs
+      }
+  }
+
   if @job.bench.is_lit() {
     if action == :start_over { self = Session(Bench(@job.bench.puzzle), @answer) }
     return

@@ -8,7 +8,16 @@ pub fn rows(grid: Grid) -> List<Line> { List.filled_by(grid.height, y => Line.ro
 
 // The rows from the top, and then the columns from the left.
 pub fn all(grid: Grid) -> List<Line> {
+  claim every along in result { along.is_on(grid) }
+
   rows(grid) + List.filled_by(grid.width, x => Line.column(x))
+}
+
+pub spec fn Line.is_on(self, grid: Grid) -> Bool {
+  match self {
+    :row(y) => 0 <= y < grid.height
+    :column(x) => 0 <= x < grid.width
+  }
 }
 
 pub fn Line.spots(self, grid: Grid, layer: Int) -> List<Spot> {

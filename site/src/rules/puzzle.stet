@@ -14,6 +14,7 @@ pub type Puzzle {
   pub readonly pins: List<Spot?>,
 }
   claim @pins.size == @lengths.size + 1
+  claim @counts.rows.size == @grid.height and @counts.columns.size == @grid.width
   claim every length in @lengths { 1 <= length <= max(@grid.width, @grid.height) }
   claim @pins[0] is not none and @pins[@lengths.size] is not none
 

@@ -3,8 +3,12 @@
 import ./bench { Bench }
 import ./line { Line }
 import ./marks { Marks }
+import ./puzzle { Puzzle }
 import ./space { Grid, Heading, Run, Spot, back, front }
-import ./tube { Refusal }
+import ./tube { Refusal, go_together, has_glass }
+
+part proofs/paint
+part proofs/places
 
 // Why a run has no place where it was tried.
 pub type Objection =
@@ -18,11 +22,21 @@ pub type Objection =
 pub const most_places = 6
 
 pub type Survey { pub readonly bench: Bench, pub readonly marks: Marks, filled: Set<Spot> }
+  claim every spot: Spot {
+    @filled.has(spot) == (@bench.puzzle.grid.has(spot) and @bench.fills(spot))
+  }
 
 pub fn Survey.new(bench: Bench, marks: Marks) -> Survey {
+  claim result.bench == bench and result.marks == marks
+
   grid = bench.puzzle.grid
   spots = grid.spots(front) + grid.spots(back)
   Survey { bench, marks, filled: Set.of(spots.filter(spot => bench.fills(spot))) }
+}
+
+// This is an answer to the puzzle, of which no run or mark is wrong.
+pub spec fn Survey.allows(self, answer: [Run]) -> Bool {
+  answer.size > 0 and @bench.leads_to(answer) and @marks.are_true_of(answer)
 }
 
 pub fn Survey.grid(self) -> Grid { @bench.puzzle.grid }
@@ -47,9 +61,18 @@ fn Survey.known_with(self, run: Run, along: Line, layer: Int) -> Int {
   along.spots(@grid(), layer).count(spot => run.covers(spot) or @is_known(spot))
 }
 
+fn Survey.black_with(self, run: Run) -> Int {
+  line.rows(@grid()).sum(row => @known_with(run, row, back))
+}
+
 // This is none just if the run has a place there.
 pub fn Survey.objection(self, index: Int, run: Run) -> Objection? {
   require 0 <= index < @bench.runs.size
+  claim every answer: List<Run> {
+    if @allows(answer) and answer[index] == run { result is none }
+  } by {
+    if @allows(answer) { @an_answer_has_its_places(answer, index) }
+  }
 
   if @bench.refusal(index, run) is some(refusal) { return :refused(refusal) }
   for cell in @grid().spots(front) {
@@ -62,8 +85,7 @@ pub fn Survey.objection(self, index: Int, run: Run) -> Objection? {
     }
   }
 
-  black = line.rows(@grid()).sum(row => @known_with(run, row, back))
-  if black > @bench.puzzle.dark_spots() { return :too_much_black }
+  if @black_with(run) > @bench.puzzle.dark_spots() { return :too_much_black }
 
   (before, after) = (@tether_before(index), @tether_after(index + 1))
   if not before.reaches(run.from) { return :out_of_reach(before.joint) }
@@ -78,6 +100,11 @@ fn Tether.reaches(self, spot: Spot) -> Bool { Run { from: @at, to: spot }.length
 
 fn Survey.tether_before(self, joint: Int) -> Tether {
   require 0 <= joint <= @bench.runs.size
+  claim every answer: List<Run> {
+    if @allows(answer) { result.holds(joint_of(answer, joint)) }
+  }
+
+  decreases joint
 
   if @bench.joint(joint) is some(at) { return Tether { joint, at, length: 0 } }
   further = @tether_before(joint - 1)
@@ -86,6 +113,11 @@ fn Survey.tether_before(self, joint: Int) -> Tether {
 
 fn Survey.tether_after(self, joint: Int) -> Tether {
   require 0 <= joint <= @bench.runs.size
+  claim every answer: List<Run> {
+    if @allows(answer) { result.holds(joint_of(answer, joint)) }
+  }
+
+  decreases @bench.runs.size - joint
 
   if @bench.joint(joint) is some(at) { return Tether { joint, at, length: 0 } }
   further = @tether_after(joint + 1)
@@ -95,9 +127,20 @@ fn Survey.tether_after(self, joint: Int) -> Tether {
 // Every place for a run, or none if it has more than `most_places`.
 pub fn Survey.places(self, index: Int) -> List<Run>? {
   require 0 <= index < @bench.runs.size
+  claim if result is some(found) {
+    (every run in found { @objection(index, run) is none }) and every answer: List<Run> {
+      if @allows(answer) { found.has(answer[index]) }
+    }
+  }
 
+  candidates = @within_reach(index)
   var places = List<Run>()
-  for run in @within_reach(index) {
+  for at, run in candidates {
+    invariant every place in places { @objection(index, place) is none }
+    invariant every answer: List<Run> {
+      if @allows(answer) and candidates[..at].has(answer[index]) { places.has(answer[index]) }
+    }
+
     if @objection(index, run) is none { places.push(run) }
     if places.size > most_places { return none }
   }
@@ -108,22 +151,53 @@ pub fn Survey.places(self, index: Int) -> List<Run>? {
 // Reach is the quickest test, and near a loose end it leaves only a few runs to try.
 fn Survey.within_reach(self, index: Int) -> List<Run> {
   require 0 <= index < @bench.runs.size
+  claim every answer: List<Run> {
+    if @allows(answer) { result.has(answer[index]) }
+  } by {
+    if @allows(answer) { @an_answer_has_its_places(answer, index) }
+  }
 
   (before, after) = (@tether_before(index), @tether_after(index + 1))
   length = @bench.puzzle.lengths[index]
-  (@grid().spots(front) + @grid().spots(back))
-    .filter(from => before.reaches(from))
-    .flat_map(from => Heading.all.map(heading => Run { from, to: from.moved(heading, length) }))
-    .filter(run => @grid().has(run.to) and after.reaches(run.to))
+  starts = (@grid().spots(front) + @grid().spots(back)).filter(from => before.reaches(from))
+  var runs = List<Run>()
+  for at, from in starts {
+    invariant every run: Run {
+      if starts[..at].has(run.from) and @could_be(run, length, after) { runs.has(run) }
+    }
+
+    bends = Heading.all.map(heading => Run { from, to: from.moved(heading, length) })
+    prove every run: Run {
+      if run.from == from and @could_be(run, length, after) { bends.has(run) }
+    } by {
+      if run.heading() is some(heading) {
+        prove bends[Int(heading)].to == from.moved(heading, length)
+      }
+    }
+
+    runs.append(bends.filter(run => @grid().has(run.to) and after.reaches(run.to)))
+  }
+
+  runs
 }
 
 // What there would be to see if a run were laid in one of its places.
 pub fn Survey.supposing(self, index: Int, run: Run) -> Survey {
   require 0 <= index < @bench.runs.size and @bench.runs[index] is none
+  claim result.bench.runs == @bench.runs.with_item_at(index, run)
+  claim result.bench.puzzle == @bench.puzzle and result.marks == @marks
+  claim every answer: List<Run> {
+    if @allows(answer) and answer[index] == run { result.allows(answer) }
+  }
 
   var bench = @bench, filled = @filled
   bench.lay(index, run) catch _ { panic("the bench takes a run in any of its places") }
-  for spot in @grid().spots(front) + @grid().spots(back) {
+  spots = @grid().spots(front) + @grid().spots(back)
+  for at, spot in spots {
+    invariant every other: Spot {
+      filled.has(other) == (@filled.has(other) or (spots[..at].has(other) and run.covers(other)))
+    }
+
     if run.covers(spot) { filled.add(spot) }
   }
 

@@ -1,0 +1,91 @@
+// No answer has more black spots than the note says, since each step of a tube takes one spot.
+part of survey
+
+spec fn glass_in(grid: Grid, runs: [Run], y: Int, layer: Int) -> Int {
+  range_list(0, grid.width).count(x => has_glass(runs, x, y, layer))
+}
+
+spec fn glass_on(grid: Grid, runs: [Run], layer: Int) -> Int {
+  range_list(0, grid.height).sum(y => glass_in(grid, runs, y, layer))
+}
+
+spec fn glass(grid: Grid, runs: [Run]) -> Int {
+  glass_on(grid, runs, front) + glass_on(grid, runs, back)
+}
+
+proof fn an_answer_has_paint_enough(puzzle: Puzzle, answer: [Run]) {
+  require puzzle.is_answer(answer) and answer.size > 0
+  claim glass_on(puzzle.grid, answer, back) <= puzzle.lengths.sum() + 1 - puzzle.counts.rows.sum()
+
+  grid = puzzle.grid
+  the_first_runs_take_their_steps(puzzle, answer, answer.size)
+  prove answer[..answer.size] == answer and puzzle.lengths[..answer.size] == puzzle.lengths
+  prove puzzle.counts.rows == range_list(0, grid.height).map(y => glass_in(grid, answer, y, front))
+  prove puzzle.counts.rows.sum() == glass_on(grid, answer, front)
+}
+
+proof fn the_first_runs_take_their_steps(puzzle: Puzzle, answer: [Run], count: Int) {
+  require puzzle.is_answer(answer) and 0 < count <= answer.size
+  claim glass(puzzle.grid, answer[..count]) <= puzzle.lengths[..count].sum() + 1
+  decreases count
+
+  (grid, earlier, run) = (puzzle.grid, answer[..count - 1], answer[count - 1])
+  if count > 1 {
+    the_first_runs_take_their_steps(puzzle, answer, count - 1)
+    prove go_together(answer[count - 2], run, 1)
+    prove has_glass(earlier, run.from.x, run.from.y, run.from.layer)
+  } else {
+    prove glass(grid, earlier) == 0
+  }
+
+  prove answer[..count] == earlier + [run]
+  if run.heading() is some(heading) {
+    a_run_takes_its_steps(grid, earlier, run, heading, run.length())
+  }
+}
+
+proof fn a_run_takes_its_steps(grid: Grid, runs: [Run], run: Run, heading: Heading, length: Int) {
+  require grid.has(run.from) and grid.has(run.to)
+  require 0 <= length <= grid.width + grid.height and run.to == run.from.moved(heading, length)
+  claim glass(grid, runs + [run])
+    <= glass(grid, runs) + length + Int(not has_glass(runs, run.from.x, run.from.y, run.from.layer))
+  decreases length
+
+  if length > 0 {
+    shorter = Run { from: run.from, to: run.from.moved(heading, length - 1) }
+    a_run_takes_its_steps(grid, runs, shorter, heading, length - 1)
+    one_more_spot(grid, runs + [shorter], runs + [run], run.to, front)
+    one_more_spot(grid, runs + [shorter], runs + [run], run.to, back)
+  } else {
+    one_more_spot(grid, runs, runs + [run], run.to, front)
+    one_more_spot(grid, runs, runs + [run], run.to, back)
+  }
+}
+
+proof fn one_more_spot(grid: Grid, before: [Run], after: [Run], spot: Spot, layer: Int) {
+  require grid.has(spot) and front <= layer <= back
+  require every x in 0..grid.width {
+    every y in 0..grid.height {
+      (x == spot.x and y == spot.y and layer == spot.layer)
+        or has_glass(after, x, y, layer) == has_glass(before, x, y, layer)
+    }
+  }
+
+  claim glass_on(grid, after, layer)
+    <= glass_on(grid, before, layer)
+      + Int(layer == spot.layer and not has_glass(before, spot.x, spot.y, layer))
+
+  count_differs_at(
+    range_list(0, grid.width),
+    spot.x,
+    x => has_glass(before, x, spot.y, layer),
+    x => has_glass(after, x, spot.y, layer),
+  )
+
+  sum_differs_at(
+    range_list(0, grid.height),
+    spot.y,
+    y => glass_in(grid, before, y, layer),
+    y => glass_in(grid, after, y, layer),
+  )
+}
