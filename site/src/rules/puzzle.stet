@@ -28,6 +28,20 @@ pub fn Puzzle.new(shape: Tube, pinned_bends: [Int]) -> Puzzle {
   }
 
   joints = shape.joints()
+  prove every index, run in shape.runs {
+    every joint in 0..index { not run.covers(joints[joint]) }
+  } by {
+    prove shape.runs[joint].covers(joints[joint])
+      and go_together(shape.runs[joint], run, index - joint)
+  }
+
+  prove every index, run in shape.runs {
+    every later in index + 1..shape.runs.size { not run.covers(joints[later + 1]) }
+  } by {
+    prove shape.runs[later].covers(joints[later + 1])
+      and go_together(run, shape.runs[later], later - index)
+  }
+
   Puzzle {
     grid: shape.grid,
     lengths: shape.runs.map(run => run.length()),

@@ -207,7 +207,11 @@ fn can_place(survey: Survey, next: Int, last: Int) -> Bool {
   places = survey.places(next) else panic("a loose end has only five turns")
   if next == last { return not places.is_empty() }
   following = if last > next { next + 1 } else { next - 1 }
-  for run in places {
+  for at, run in places {
+    invariant every answer: List<Run> {
+      if survey.allows(answer) { not places[..at].has(answer[next]) }
+    }
+
     if can_place(survey.supposing(next, run), following, last) { return true }
   }
 
