@@ -30,9 +30,6 @@ pub fn Puzzle.new(shape: Tube, pinned_bends: [Int]) -> Puzzle {
   joints = shape.joints()
   prove every index, run in shape.runs {
     every joint in 0..index { not run.covers(joints[joint]) }
-  } by {
-    prove shape.runs[joint].covers(joints[joint])
-      and go_together(shape.runs[joint], run, index - joint)
   }
 
   prove every index, run in shape.runs {

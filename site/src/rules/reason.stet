@@ -2,7 +2,7 @@
 import ./job { Tip }
 import ./line { Line }
 import ./space { Heading, Run, Spot, front }
-import ./survey { Objection, Survey, no_spot_is_spare }
+import ./survey { Objection, Survey }
 import ./tube { has_glass }
 
 pub type Reason = place(Placing) | line(Filling)
@@ -123,11 +123,6 @@ proof fn the_rest_of_a_line_glows(survey: Survey, answer: [Run], along: Line) {
   }
 
   survey.a_line_has_its_count(answer, along)
-  no_spot_is_spare(
-    cells,
-    cell => has_glass(answer, cell.x, cell.y, front),
-    cell => not survey.is_out(cell),
-  )
 }
 
 fn last_place(survey: Survey, choice: Choice) -> Placing? {

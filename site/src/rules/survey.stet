@@ -136,7 +136,6 @@ pub fn Survey.places(self, index: Int) -> List<Run>? {
   candidates = @within_reach(index)
   var places = List<Run>()
   for at, run in candidates {
-    invariant every place in places { @objection(index, place) is none }
     invariant every answer: List<Run> {
       if @allows(answer) and candidates[..at].has(answer[index]) { places.has(answer[index]) }
     }

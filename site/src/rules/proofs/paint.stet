@@ -19,9 +19,7 @@ proof fn an_answer_has_paint_enough(puzzle: Puzzle, answer: [Run]) {
 
   grid = puzzle.grid
   the_first_runs_take_their_steps(puzzle, answer, answer.size)
-  prove answer[..answer.size] == answer and puzzle.lengths[..answer.size] == puzzle.lengths
   prove puzzle.counts.rows == range_list(0, grid.height).map(y => glass_in(grid, answer, y, front))
-  prove puzzle.counts.rows.sum() == glass_on(grid, answer, front)
 }
 
 proof fn the_first_runs_take_their_steps(puzzle: Puzzle, answer: [Run], count: Int) {
@@ -33,12 +31,10 @@ proof fn the_first_runs_take_their_steps(puzzle: Puzzle, answer: [Run], count: I
   if count > 1 {
     the_first_runs_take_their_steps(puzzle, answer, count - 1)
     prove go_together(answer[count - 2], run, 1)
-    prove has_glass(earlier, run.from.x, run.from.y, run.from.layer)
   } else {
     prove glass(grid, earlier) == 0
   }
 
-  prove answer[..count] == earlier + [run]
   if run.heading() is some(heading) {
     a_run_takes_its_steps(grid, earlier, run, heading, run.length())
   }

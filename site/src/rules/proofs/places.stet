@@ -4,15 +4,6 @@ part of survey
 proof fn Survey.a_known_spot_has_glass(self, answer: [Run], spot: Spot) {
   require @allows(answer) and @is_known(spot)
   claim has_glass(answer, spot.x, spot.y, spot.layer)
-
-  if @bench.puzzle.pins.find(spot) is some(joint) {
-    prove joint_of(answer, joint) == spot
-    prove answer[min(joint, answer.size - 1)].covers(spot)
-  } else if @bench.runs.find_where(laid => laid is some(run) and run.covers(spot)) is some(index) {
-    prove answer[index].covers(spot)
-  } else {
-    prove @marks.is_true(spot.x, spot.y, answer)
-  }
 }
 
 pub proof fn Survey.a_line_has_its_count(self, answer: [Run], along: Line) {
@@ -20,18 +11,6 @@ pub proof fn Survey.a_line_has_its_count(self, answer: [Run], along: Line) {
   claim if along.spots(@grid(), front) returns cells {
     cells.count(cell => has_glass(answer, cell.x, cell.y, front))
       == along.count(@bench.puzzle.counts)
-  }
-}
-
-// If every spot that passes one test passes another, and as many pass each, then they're the same.
-pub proof fn no_spot_is_spare(spots: [Spot], narrow: fn(Spot) -> Bool, wide: fn(Spot) -> Bool) {
-  require every spot in spots {
-    if narrow(spot) { wide(spot) }
-  }
-
-  claim spots.count(narrow) <= spots.count(wide)
-  claim if spots.count(narrow) == spots.count(wide) {
-    every spot in spots { narrow(spot) == wide(spot) }
   }
 }
 
@@ -49,19 +28,17 @@ proof fn Survey.a_full_line_has_no_more(self, answer: [Run], along: Line) {
   }
 
   @a_line_has_its_count(answer, along)
-  no_spot_is_spare(cells, cell => @is_known(cell), cell => has_glass(answer, cell.x, cell.y, front))
 }
 
 pub proof fn Survey.a_cell_that_is_out_is_dark(self, answer: [Run], cell: Spot) {
   require @allows(answer) and @grid().has(cell) and cell.layer == front and @is_out(cell)
   claim not has_glass(answer, cell.x, cell.y, front)
 
-  if @is_marked_dark(cell) {
-    prove @marks.is_true(cell.x, cell.y, answer)
-  } else if @has_its_count(:row(cell.y)) {
+  // A dark mark is true already. Otherwise the cell's row or its column is full.
+  if @has_its_count(:row(cell.y)) {
     @a_full_line_has_no_more(answer, :row(cell.y))
     prove Line.row(cell.y).spots(@grid(), front)[cell.x] == cell
-  } else {
+  } else if @has_its_count(:column(cell.x)) {
     @a_full_line_has_no_more(answer, :column(cell.x))
     prove Line.column(cell.x).spots(@grid(), front)[cell.y] == cell
   }
@@ -84,12 +61,6 @@ proof fn Survey.an_answer_has_all_that_is_known(
   } by {
     if @is_known(spot) { @a_known_spot_has_glass(answer, spot) }
   }
-
-  no_spot_is_spare(
-    spots,
-    spot => run.covers(spot) or @is_known(spot),
-    spot => has_glass(answer, spot.x, spot.y, layer),
-  )
 }
 
 proof fn Survey.an_answer_is_not_too_black(self, answer: [Run], index: Int) {
@@ -102,12 +73,8 @@ proof fn Survey.an_answer_is_not_too_black(self, answer: [Run], index: Int) {
     @known_with(run, :row(y), back) <= glass_in(grid, answer, y, back)
   } by {
     @an_answer_has_all_that_is_known(answer, index, :row(y), back)
-    prove Line.row(y).spots(grid, back)
-      == range_list(0, grid.width).map(x => Spot { x, y, layer: back })
   }
 
-  sum_le(ys, y => @known_with(run, :row(y), back), y => glass_in(grid, answer, y, back))
-  prove line.rows(grid) == ys.map(y => Line.row(y))
   an_answer_has_paint_enough(@bench.puzzle, answer)
 }
 
@@ -117,15 +84,12 @@ proof fn Survey.an_answer_has_its_places(self, answer: [Run], index: Int) {
   claim @bench.refusal(index, answer[index]) is none
   claim every cell: Spot {
     if cell.layer == front and @is_marked_dark(cell) { not answer[index].covers(cell) }
-  } by {
-    if @is_marked_dark(cell) { prove @marks.is_true(cell.x, cell.y, answer) }
   }
 
   claim every along in line.all(@grid()) {
     @known_with(answer[index], along, front) <= along.count(@bench.puzzle.counts)
   } by {
     @an_answer_has_all_that_is_known(answer, index, along, front)
-    @a_line_has_its_count(answer, along)
   }
 
   claim @black_with(answer[index]) <= @bench.puzzle.dark_spots()
