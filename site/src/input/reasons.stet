@@ -61,11 +61,11 @@ fn placing(found: Placing, puzzle: Puzzle) -> Text {
   for why, names in dead_ends {
     sentences.push(
       if names.size == 1 {
-        "{capitalized(names[0])} is a dead end, since {why}."
+        "{subject(names, found)} is a dead end, since {why}."
       } else if found.loose_end is none {
         "These are dead ends, since {why}: {names.join("; ")}."
       } else {
-        "{capitalized(listed(names))} are dead ends, since {why}."
+        "{subject(names, found)} are dead ends, since {why}."
       }
     )
   }
@@ -82,8 +82,18 @@ fn placing(found: Placing, puzzle: Puzzle) -> Text {
     )
   }
 
-  for why, names in failures { sentences.push("{capitalized(listed(names))} {why}.") }
+  for why, names in failures { sentences.push("{subject(names, found)} {why}.") }
   sentences.join(" ")
+}
+
+// From a run's far end, a turn has the opposite name to the way that the run goes on the note. So
+// those turns always say where they're from.
+fn subject(names: [Text], found: Placing) -> Text {
+  if found.loose_end?.is_forward == false {
+    "From there, {listed(names)}"
+  } else {
+    capitalized(listed(names))
+  }
 }
 
 fn heading_of(run: Run) -> Heading { run.heading() else panic("a place is straight") }

@@ -17,10 +17,11 @@ fn said(id: Str, carried_out: Int, actions: [Action] = []) -> Text {
 test "turns from the far end of a run are named as they'd be bent" {
   expect said("diner", 2)
     == "Run 21 has only one place. It can only go up from row 7, column 1 to row 4, column 1. "
-      + "Bent from its loose end at row 4, column 1, that's down. Left would run off the board. "
-      + "Right would run into the tube. Up would take row 1 past its count of 1. "
-      + "A dip won't do, since only a run of 1 can change layers."
-  expect said("motel", 8).contains("that's up. Down is a dead end, since runs 19 to 21 couldn't")
+      + "Bent from its loose end at row 4, column 1, that's down. "
+      + "From there, left would run off the board. From there, right would run into the tube. "
+      + "From there, up would take row 1 past its count of 1. "
+      + "From there, a dip won't do, since only a run of 1 can change layers."
+  expect said("motel", 8).contains("that's up. From there, down is a dead end, since runs 19 to 21")
 }
 
 test "each way that a turn can fail has its own words" {
