@@ -32,7 +32,10 @@ pub fn offer(given: Nudge) -> Text {
 }
 
 fn mistakes(wrong: Mistakes) -> Text {
-  "{wrong.runs.with_noun("run", "runs")} and {wrong.marks.with_noun("mark", "marks")} are wrong."
+  var kinds = List<Text>()
+  if wrong.runs > 0 { kinds.push(wrong.runs.with_noun("run", "runs")) }
+  if wrong.marks > 0 { kinds.push(wrong.marks.with_noun("mark", "marks")) }
+  "{listed(kinds)} {if wrong.runs + wrong.marks == 1 { "is" } else { "are" }} wrong."
 }
 
 fn placing(found: Placing, puzzle: Puzzle) -> Text {

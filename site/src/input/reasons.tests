@@ -14,6 +14,15 @@ fn said(id: Str, carried_out: Int, actions: [Action] = []) -> Text {
   explain(sitting.nudge else panic("a nudge was asked for"), order.puzzle, sitting.marks)
 }
 
+test mistakes {
+  Mistakes { runs: 1, marks: 0 } => "1 run is wrong."
+  Mistakes { runs: 2, marks: 0 } => "2 runs are wrong."
+  Mistakes { runs: 0, marks: 1 } => "1 mark is wrong."
+  Mistakes { runs: 0, marks: 3 } => "3 marks are wrong."
+  Mistakes { runs: 1, marks: 1 } => "1 run and 1 mark are wrong."
+  Mistakes { runs: 2, marks: 3 } => "2 runs and 3 marks are wrong."
+}
+
 test "turns from the far end of a run are named as they'd be bent" {
   expect said("diner", 2)
     == "Run 21 has only one place. It can only go up from row 7, column 1 to row 4, column 1. "

@@ -134,6 +134,15 @@ test "a nudge counts mistakes without showing them, and then takes them off as a
   expect seat.tab.is_visible("17 runs of one glass tube, bent with 2 hints.")
 }
 
+test "a nudge leaves out a kind of mistake that there's none of" {
+  seat = open_order("books")
+  seat.bend("L")
+  expect seat.nudge() == "1 run is wrong."
+  seat.tab.click("Undo")
+  seat.mark([(0, 8)])
+  expect seat.nudge() == "1 mark is wrong."
+}
+
 test "a nudge that has no short reason says so, and then lays a run as a hint would" {
   seat = open_order("chapel")
   expect seat.nudge() == "Nothing is wrong, but I have no short reason for the next step."
