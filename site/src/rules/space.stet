@@ -56,6 +56,9 @@ pub fn Spot.through(self) -> Heading {
   if @layer == front { :dip } else { :rise }
 }
 
+// Where this is seen in an upright mirror, which stands through the middle of a column.
+pub fn Spot.reflected(self, column: Int) -> Spot { Spot { ..self, x: 2 * column - @x } }
+
 // A piece of tube between two bends. `from` is the end that comes first on the note.
 pub data Run { from: Spot, to: Spot }
 Run is Json

@@ -1,6 +1,8 @@
 // A whole tube, as its designer bent it. Every puzzle is made from one.
 import ./space { Grid, Heading, Run, Spot, is_straight }
 
+part mirror
+
 // Why a run can't go where someone tried to put it.
 pub type Refusal =
   | off_the_grid
