@@ -14,6 +14,7 @@ pub type Action =
   | nudge
   | pencil
   | sweep(Heading)  // Drags the pencil one cell on.
+  | mirror
   | start_over
   | pick(index: Int)
   | set_down

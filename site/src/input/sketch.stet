@@ -44,6 +44,7 @@ pub fn Sketch.apply(edit self, action: Action) -> ignorable Bool {
       @tube = version.tube
       @is_cleared = version.is_cleared
     }
+    :mirror => @mirror()
     :start_over => @start_at(@tube.start, is_placing: true)
     :set_down => @is_placing = false
     :press(pointer) => @press(pointer)
@@ -75,6 +76,10 @@ fn Sketch.go(edit self, heading: Heading) {
   } else {
     @remark = @tube.try_bend(heading).map(reason => words.refusal(reason))
   }
+}
+
+fn Sketch.mirror(edit self) {
+  @tube.mirror() catch reason { @remark = words.mirror_refusal(reason) }
 }
 
 // A press in line with the tube's end draws the tube out to there.

@@ -48,6 +48,10 @@ test "only a Start over, or a Redo of one, is reported as starting over" {
     (:go(:down), false),
     (:undo, false),
     (:redo, false),
+    (:go(:right), false),
+    (:mirror, false),
+    (:undo, false),
+    (:redo, false),
   ]
   for (action, starts_over) in steps { expect sketch.apply(action) == starts_over }
 }
@@ -73,4 +77,38 @@ test "a tap anywhere in a cell that's in line with the flame brings the flame th
   var sketch = Sketch(shape)
   for action in [Action.press(pointer), :drag(pointer), :release(pointer)] { sketch.apply(action) }
   expect sketch.tube.end() == if is_on_handle { end.moved(end.through(), 1) } else { cell }
+}
+
+test "after any string of actions, one Undo takes a Mirror back" (actions: List<Action>) {
+  drawing: List<Action> = [:set_down, :go(:down), :go(:right)]
+  var sketch = sketch_after(drawing + actions + [Action.start_over] + drawing)
+  half = copy sketch.tube
+  sketch.apply(:mirror)
+  whole = copy sketch.tube
+  if whole == half { return }
+  sketch.apply(:undo)
+  expect sketch.tube == half
+  sketch.apply(:redo)
+  expect sketch.tube == whole
+}
+
+test "a Mirror that's refused says why, and leaves Undo and Redo as they were" {
+  (path, why) = each(
+    ("6x6 0,0 D1 R3", "The reflection would run off the board."),
+    (
+      "6x6 0,0 R2 D1",
+      "The reflection would run into the tube. Only the tube's end can be in the flame's column.",
+    ),
+  )
+  var sketch = Sketch(tube_of(path))
+  for action in [Action.go(:down), :undo, :mirror] { sketch.apply(action) }
+  expect sketch.tube == tube_of(path) and sketch.remark == why
+  expect not sketch.history.can_undo() and sketch.history.can_redo()
+}
+
+test "a Mirror in the middle of a drag ends it, so the pointer doesn't pull the new half about" {
+  sketch = sketch_after([
+    :press(at(0.0, 0.0)), :drag(at(0.0, 2.0)), :drag(at(2.0, 2.0)), :mirror, :drag(at(4.0, 2.0)),
+  ])
+  expect sketch.tube == tube_of("6x6 0,0 D2 R4 U2")
 }

@@ -6,7 +6,7 @@ import ../rules/hint { Hint }
 import ../rules/job { Job }
 import ../rules/marks { Marks }
 import ../rules/space { Heading, Spot }
-import ../rules/tube { Refusal }
+import ../rules/tube { MirrorRefusal, Refusal }
 import ./sketch { Sketch }
 
 pub table refusal(reason: Refusal) -> Str {
@@ -17,6 +17,11 @@ pub table refusal(reason: Refusal) -> Str {
   :misses_its_neighbor => "That wouldn't meet the next piece of tube."
   :misses_its_pin      => "This run has to end on its pin."
   :blocks_a_pin        => "A pin for another part of the tube is in the way."
+}
+
+pub table mirror_refusal(reason: MirrorRefusal) -> Str {
+  :off_the_grid  => "The reflection would run off the board."
+  :on_the_mirror => "The reflection would run into the tube. Only the tube's end can be in the flame's column."
 }
 
 pub const nothing_there =
