@@ -39,6 +39,7 @@ canvas { display: block; width: 100%; height: 100% }
 .tools > [aria-pressed="true"] { background: var(--pink); color: var(--night) }
 .tools.pairs { grid-template-columns: 1fr 1fr; gap: 0.4rem }
 .tools.pairs > * { gap: 0.3rem; padding-inline: 0.3rem; font-size: 0.9rem }
+.tools > .wide { grid-column: 1 / -1 }
 .message { min-height: 3em; line-height: 1.4 }
 .message.remark { color: var(--flame) }
 .advice { padding-left: 0.8rem; border-left: 2px solid var(--blue); color: var(--dim) }

@@ -72,7 +72,7 @@ test "two tabs that take turns save just what one tab would, if it were reloaded
   }
 }
 
-test "the help lists the keys for hints, nudges, the pencil and loose ends only where they work" {
+test "the help lists the keys for hints, nudges, the pencil, loose ends and the mirror only where they work" {
   (address, is_solving) = each(("/?order=bistro", true), ("/?room=studio", false))
   tab = open_tab(address)
   tab.click("How to play")
@@ -81,4 +81,6 @@ test "the help lists the keys for hints, nudges, the pencil and loose ends only 
   expect tab.is_visible("Take a nudge, or carry it out") == is_solving
   expect tab.is_visible("Switch between bending and marking") == is_solving
   expect tab.is_visible("Go to the next loose end") == is_solving
+  expect tab.is_visible("Mirror the tube") == not is_solving
+  expect tab.is_visible("The mirror")
 }

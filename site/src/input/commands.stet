@@ -33,6 +33,9 @@ pub const bending: List<Command<Action>> = [
   Command { id: :redo, label: "Redo", keys: "mod+shift+z" },
 ]
 
+pub const designing: List<Command<Action>> =
+  bending + [Command { id: :mirror, label: "Mirror the tube", keys: "m" }]
+
 pub const solving: List<Command<Action>> = bending + [
   Command { id: :next_end, label: "Go to the next loose end", keys: "n" },
   Command { id: :pencil, label: "Switch between bending and marking", keys: "p" },

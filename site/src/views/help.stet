@@ -48,6 +48,12 @@ pub view Help(keys: [Command<Action>], on.close) {
       "is wrong, it says how much, but not what. Press it again to have it carried out, for free. Hint "
       "takes off wrong runs and marks, or else lays a run. Each nudge or hint counts as one hint."
     </p>
+    <h3>"The mirror"</h3>
+    <p>
+      "In the studio, draw half of a sign, and end with a run to the left or right. Mirror, or M, stands a "
+      "mirror upright through the flame, and carries the tube on through the reflection of your half. That "
+      "has to fit on the board, and only the tube's end can be in the flame's column. One Undo takes it back."
+    </p>
     <shortcuts.Sheet class="wide-only" commands={keys}/>
     <button class="primary" on.click={on.close()}>"Back to the bench"</button>
   </dialog.Dialog>

@@ -19,6 +19,7 @@ pub view Studio() {
   var sketch = Sketch(draft.sign.tube)
   var is_lit = false
   var keys = shortcuts.Listener()
+  live usable = if @sketch.tube.runs.is_empty() { commands.bending } else { commands.designing }
 
   // A new sketch has no history, so Undo can't erase the other tab's work.
   task follow_other_tabs {
@@ -53,10 +54,8 @@ pub view Studio() {
 
   <Room
     heading="Bend your own"
-    keys={commands.bending}
-    on.keydown={
-      if not @is_lit and @keys.press(event, commands.bending) is some(action) { run(action) }
-    }
+    keys={commands.designing}
+    on.keydown={if not @is_lit and @keys.press(event, @usable) is some(action) { run(action) }}
   >
     view buttons() {
       <BarButton
@@ -126,6 +125,13 @@ view Tools(sketch: Sketch, on.run: Action) {
       icon={icons.redo_2}
       disabled={not sketch.history.can_redo()}
       on.click={on.run(:redo)}
+    />
+    <Tool
+      class="wide"
+      label="Mirror"
+      icon={icons.flip_vertical_2}
+      disabled={sketch.tube.runs.is_empty()}
+      on.click={on.run(:mirror)}
     />
   </div>
 }
