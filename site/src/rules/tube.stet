@@ -1,7 +1,7 @@
 // A whole tube, as its designer bent it. Every puzzle is made from one.
 import ./space { Grid, Heading, Run, Spot, is_straight }
 
-part mirror
+part mirror, proofs/mirror
 
 // Why a run can't go where someone tried to put it.
 pub type Refusal =
