@@ -22,6 +22,7 @@ pub type Sketch {
   is_cleared: Bool = false,
   is_dragging: Bool = false,
 }
+  claim @history.max_steps > 0
 
 pub fn Sketch.new(tube: Tube) -> Sketch { Sketch { tube, is_placing: tube.runs.is_empty() } }
 
@@ -103,4 +104,17 @@ fn Sketch.press(edit self, pointer: Point) {
 fn Sketch.drag(edit self, pointer: Point) {
   dragging.follow(edit @tube, pointer)
   @is_dragging = true
+}
+
+// One Undo after Mirror gives back exactly the half that was drawn.
+pub proof fn one_undo_takes_a_mirror_back(sketch: Sketch) {
+  claim if sketch.after(:mirror).tube != sketch.tube {
+    sketch.after(:mirror).after(:undo).tube == sketch.tube
+  }
+}
+
+fn Sketch.after(self, action: Action) -> Sketch {
+  var next = self
+  next.apply(action)
+  next
 }
