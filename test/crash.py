@@ -118,6 +118,17 @@ class Tests(InChromium):
         self.shows(".shelf small", "2 runs", "3 runs")
         self.shows(".message", "Pick a cell to start from, or press Enter for row 2, column 2.")
 
+    def test_the_largest_half_is_mirrored_and_outlasts_a_crash(self):
+        """It fills four columns on both layers, with runs of 1."""
+        self.visit("?room=studio")
+        self.press("RRU*" + "D".join(["BLFLBLF", "BRFRBRF"] * 5) + "R")
+        self.shows(".message", "That's 80 runs, and a note has room for only 48.")
+        self.press("m")
+        self.crash()
+
+        self.visit("?room=studio")
+        self.shows(".message", "That's 159 runs, and a note has room for only 48.")
+
     def test_old_saves_that_were_not_on_disk_yet_outlast_a_crash_once_they_have_been_seen(self):
         self.visit("")
         self.evaluate(f"Object.assign(localStorage, {json.dumps(OLD_SAVES)})")
