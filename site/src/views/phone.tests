@@ -1,10 +1,40 @@
+import random
 import test_tabs { BoundingBox, BrowserTab, becomes_true, css, open_blank_tab, wait }
 import ../rules/catalog
-import ../rules/design
+import ../rules/design { Design }
+import ../rules/helpers { tube_of }
 import ./seat { Seat, board }
 
 // A touch screen. A tab's own steps scroll to their target, and these do only what a finger can.
 pub data Phone { tab: BrowserTab, window: BoundingBox }
+
+// The smallest screens, some common ones, and those on each side of a change in the layout.
+const sizes: List<(Int, Int)> = [
+  (568, 260), (640, 304), (640, 360), (740, 280), (704, 600), (705, 544), (705, 545), (1024, 600),
+  (360, 560), (360, 640), (704, 705), (768, 1024),
+]
+
+// Each of those in turn, and then two sideways and two upright that are drawn at random.
+pub fn any_size() -> (Int, Int) {
+  var rng = random.new(1), all = sizes
+  for _ in 0..2 {
+    all.push((rng.between(568, 950), rng.between(260, 567)))
+    all.push((rng.between(360, 559), rng.between(560, 950)))
+  }
+
+  all[each(0..all.size)]
+}
+
+pub const shortest_sign = "10x10 2,3 R3 D2 L1"
+
+pub const longest_sign =
+  "10x10 6,6 D2 R3 B D1 L2 U1 L3 U1 L3 U3 R2 D2 L1 F L2 U1 R3 U3 R3 U2 R2 D5 L2 B U2 R1 "
+    + "U2 L2 D2 L3 F U2 R1 B U1 R2 F L4 B L1 D1 F D3 B D3 F R2 D1"
+
+// The link to a friend's sign, with the widest title that one can have.
+pub fn link_to(path: Str) -> Text {
+  "/?gift={Design { tube: tube_of(path), title: "W".repeat(design.longest_title) }.code()}"
+}
 
 pub fn open_phone(size: (Int, Int), address: Str) -> Phone {
   tab = open_blank_tab()

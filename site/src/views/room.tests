@@ -1,5 +1,5 @@
 import test_tabs { becomes_true, css }
-import ./phone { Phone, open_phone }
+import ./phone { Phone, any_size, link_to, longest_sign, open_phone, shortest_sign }
 
 with test_tabs
 
@@ -36,4 +36,38 @@ test "on the smallest sideways screen, a sign can be drawn, mirrored and sent by
   expect becomes_true(5s, () => phone.tab.is_visible("Copy the link"))
   phone.press("Copy the link")
   expect phone.tab.is_visible("Copied") and phone.can_reach(".shelf")
+}
+
+// The board stays whole while everything else is swiped to, and the bar can be reached afterward.
+fn expect_to_reach(phone: Phone, selectors: [Str]) {
+  for selector in selectors {
+    expect phone.sees_the_board()
+    expect phone.can_reach(selector)
+  }
+
+  expect phone.can_reach("header :is(a, button)")
+  expect not phone.tab.overflows_horizontally(css("html, .desk"))
+}
+
+test "on any screen, a sign's board stays in view, and its note, words and buttons can be reached" {
+  set_time_limit(5m)
+  phone = open_phone(any_size(), link_to(longest_sign))
+  expect phone.sees(first_run)
+  expect_to_reach(phone, [".note li", ".note p", ".tools button", ".message"])
+  phone.visit(link_to(shortest_sign))
+  phone.seat().bend("RDL")
+  expect_to_reach(phone, [".finished p", ".finished :is(a, button)"])
+}
+
+test "on any screen, the studio's board stays in view, and its words, buttons and shelf can be reached" {
+  set_time_limit(5m)
+  phone = open_phone(any_size(), "/?room=studio")
+  phone.drag(phone.seat(), [(1, 1), (1, 4), (3, 4), (3, 2)])
+  for button in ["Start over", "Undo"] { phone.press(button) }
+  expect_to_reach(phone, [".tools button", ".message", ".desk > button", ".shelf button"])
+  phone.press("Switch it on")
+  expect becomes_true(5s, () => phone.tab.is_visible("Copy the link"))
+  expect_to_reach(phone, [
+    "input", ".swatch", ".message", ".tools > *", ".desk > button", ".shelf button",
+  ])
 }
