@@ -44,6 +44,6 @@ canvas { display: block; width: 100%; height: 100% }
 .message.remark { color: var(--flame) }
 .advice { padding-left: 0.8rem; border-left: 2px solid var(--blue); color: var(--dim) }
 
-@media (max-width: 44rem) {
+@media (max-width: 44rem), (max-height: 34rem) {
   .message, .advice { font-size: 0.9rem }
 }

@@ -5,6 +5,8 @@ import unittest
 
 from chromium import InChromium, code_of
 
+DESK_SCROLLS = "(desk => desk.scrollHeight > desk.clientHeight)(document.querySelector('.desk'))"
+
 
 class Tests(InChromium):
     def open_studio(self, design):
@@ -58,13 +60,14 @@ class Tests(InChromium):
         self.send("Emulation.setDeviceMetricsOverride", width=390, height=760, deviceScaleFactor=1, mobile=False)
         self.open_studio("10x10 2,3 R3 D2 L1|pink|")
         self.evaluate("document.querySelector('[aria-label=\"Start over\"]').click()")
-        self.wait_for("!!document.querySelector('.shelf li') && document.documentElement.scrollHeight > innerHeight")
+        self.wait_for(f"!!document.querySelector('.shelf li') && {DESK_SCROLLS}")
         self.assertEqual(self.evaluate("board.clientWidth"), 390)
 
-    def test_the_room_for_a_nudge_brings_no_scroll_bar_that_narrows_the_board(self):
+    def test_a_nudge_brings_no_scroll_bar_that_narrows_the_board(self):
         self.send("Emulation.setDeviceMetricsOverride", width=390, height=760, deviceScaleFactor=1, mobile=False)
-        self.visit("?order=bistro")
-        self.wait_for("document.documentElement.scrollHeight > innerHeight")
+        self.visit("?order=motel")
+        self.evaluate("[...document.querySelectorAll('button')].find(it => it.textContent == 'Nudge').click()")
+        self.wait_for(f"!!document.querySelector('.nudge') && {DESK_SCROLLS}")
         self.assertEqual(self.evaluate("[board.clientWidth, board.clientHeight]"), [390, 380])
 
     def test_a_jump_through_the_history_from_one_link_to_another_changes_the_puzzle(self):

@@ -71,7 +71,7 @@ li { margin: 0 }
 
 .pin.behind { background: #050507; color: #e9c46a }
 
-@media (max-width: 44rem) {
+@media (max-width: 44rem), (max-height: 34rem) {
   .note { padding: 0.4rem 0.6rem }
   .note::before, h2 { display: none }
   p { font-size: 0.9rem }

@@ -1,6 +1,8 @@
+/* A swipe on the board bends the tube, so the room always fits the window, and only the desk scrolls. */
 .room {
+  --desk-width: clamp(22rem, 32vw, 25rem);
   display: grid;
-  grid-template: auto minmax(0, 1fr) / minmax(0, 1fr) clamp(22rem, 32vw, 25rem);
+  grid-template: auto minmax(0, 1fr) / minmax(0, 1fr) var(--desk-width);
   height: 100dvh;
 }
 
@@ -40,10 +42,19 @@ h1 {
   background: var(--panel);
 }
 
-@media (max-width: 44rem) {
-  /* The board's height is fixed, so that it can't move under a finger when the text below it wraps. */
-  .room { grid-template: auto max(19rem, 50svh) 1fr / minmax(0, 1fr); height: auto; min-height: 100svh }
+@media (max-width: 44rem), (max-height: 34rem) {
+  .room { --desk-width: min(21rem, 60vw) }
   header { padding-block: 0.1rem }
   h1 { font-size: 1.15rem }
-  .desk { gap: 0.5rem; padding: 0.6rem; border-left: 0 }
+  .desk { gap: 0.5rem; padding: 0.6rem }
+}
+
+@media (max-width: 44rem) and (orientation: portrait) {
+  /* The board's height is fixed, so that it can't move under a finger when the text below it wraps. */
+  .room {
+    --board-height: clamp(50svh, 100svh - 16rem, 19rem);
+    grid-template: auto var(--board-height) minmax(0, 1fr) / minmax(0, 1fr);
+  }
+
+  .desk { border-left: 0 }
 }

@@ -18,8 +18,3 @@ li { display: flex; align-items: center; gap: 0.4rem; margin: 0; padding-top: 0.
 .sign strong { align-self: end; overflow-wrap: anywhere }
 .sign small { align-self: start }
 .thumbnail { grid-row: span 2; align-self: center; height: 4.5rem; overflow: hidden; border-radius: var(--radius) }
-
-/* In a narrow window the whole page scrolls, and a mouse's scroll bar would take its room from the board. */
-@media (max-width: 44rem) {
-  :global(html):has(.shelf) { scrollbar-width: none }
-}
