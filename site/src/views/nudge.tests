@@ -1,6 +1,7 @@
 import test_tabs { becomes_true, css, open_tab }
 import ../rules/design
 import ../rules/space { Grid }
+import ./phone { Phone, open_phone }
 import ./seat { Seat, board, open_order }
 
 with test_tabs
@@ -192,4 +193,22 @@ test "on a phone, a nudge doesn't move the board or the tools, or lengthen the p
   expect seat.reason().starts_with("Run 4 has six places")
   expect [board(), css(".tools"), css("main")].map(it => tab.bounding_box(it)) == boxes
   expect not tab.overflows_horizontally(css("html"))
+}
+
+fn expect_to_see_the_nudge(phone: Phone) {
+  expect phone.sees_two_lines_of(".nudge .reason")
+  expect phone.sees_the_board() and phone.sees("button", showing: "Nudge")
+}
+
+test "on a small phone, a nudge is in view with the board and its button, and a second tap carries it out" {
+  set_time_limit(2m)
+  phone = open_phone(each((360, 640), (360, 560), (640, 280)), "/?order=motel")
+  seat = phone.seat("motel")
+  place = phone.tab.bounding_box("Nudge")
+  phone.tab.tap("Nudge")
+  expect seat.reason().starts_with("Run 32 has only one place.")
+  expect_to_see_the_nudge(phone)
+  phone.tap(place)
+  expect seat.laid() == "↑" and phone.tab.is_visible("Run 32, length 2, up")
+  expect phone.tab.stored(:unsent, "progress")?.contains(`"hints":1,`) == true
 }

@@ -108,6 +108,11 @@ pub fn Phone.sees(self, selector: Str, showing: Str = "") -> Bool {
 // The counts are painted inside the canvas, with the rest of the board.
 pub fn Phone.sees_the_board(self) -> Bool { @sees(".stage canvas") }
 
+pub fn Phone.sees_two_lines_of(self, selector: Str) -> Bool {
+  box = @tab.bounding_box(css(selector))
+  @opening(selector, "").shows(BoundingBox { ..box, height: min(box.height, 45.0) })
+}
+
 // Swipes until each match in turn is in view. It returns false if one never is.
 pub fn Phone.can_reach(self, selector: Str, showing: Str = "") -> Bool {
   var next = 0
