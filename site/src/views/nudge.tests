@@ -1,7 +1,8 @@
 import test_tabs { becomes_true, css, open_tab }
+import ../rules/catalog
 import ../rules/design
 import ../rules/space { Grid }
-import ./phone { Phone, open_phone }
+import ./phone { Phone, any_size, holds, link_to, longest_sign, open_phone }
 import ./seat { Seat, board, open_order }
 
 with test_tabs
@@ -211,4 +212,33 @@ test "on a small phone, a nudge is in view with the board and its button, and a 
   phone.tap(place)
   expect seat.laid() == "↑" and phone.tab.is_visible("Run 32, length 2, up")
   expect phone.tab.stored(:unsent, "progress")?.contains(`"hints":1,`) == true
+}
+
+test "on any screen, wherever the desk was swiped to, a nudge comes into view and its button stays put" {
+  set_time_limit(5m)
+  phone = open_phone(any_size(), link_to(longest_sign))
+  for swiped_to in [".note li:first-child", ".advice"] {
+    expect phone.can_reach(swiped_to)
+    place = phone.press("Nudge")
+    expect_to_see_the_nudge(phone)
+    expect holds(place, phone.tab.bounding_box("Nudge"))
+
+    expect phone.can_reach(".nudge .offer")
+    phone.tap(place)
+    expect phone.seat().reason() == "" and phone.sees(".note li:first-child")
+    expect holds(place, phone.tab.bounding_box("Nudge"))
+  }
+}
+
+test "on the smallest screens, every order's nudge is in view, from its key and after a reload" {
+  set_time_limit(5m)
+  phone = open_phone(each((360, 560), (568, 260)), "/")
+  for order in catalog.orders {
+    phone.visit("/?order={order.id}")
+    phone.tab.press("g")
+    expect_to_see_the_nudge(phone)
+  }
+
+  phone.visit(phone.tab.address())
+  expect_to_see_the_nudge(phone)
 }
