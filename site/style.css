@@ -46,4 +46,7 @@ canvas { display: block; width: 100%; height: 100% }
 
 @media (max-width: 44rem), (max-height: 34rem) {
   .message, .advice { font-size: 0.9rem }
+
+  /* At the foot of the window, a notice that nothing could be saved would cover the tools. */
+  #notices { inset-block: 0 auto }
 }

@@ -1,6 +1,9 @@
 .note {
   --ink: #2b2118;
   position: relative;
+  display: flex;
+  flex-direction: column;
+  min-height: 0;
   padding: 1.3rem 1.1rem 0.9rem;
   border-radius: 2px;
   background: linear-gradient(160deg, #f4e9cf, #e4d3ae);
@@ -21,12 +24,14 @@
 
 h2, p { color: #5c4a36; font-size: 1rem; font-style: italic; font-weight: 400; letter-spacing: 0 }
 
+/* A long note scrolls, sooner than push the tools and a nudge out of the window. */
 ol {
   display: grid;
   grid-template-columns: repeat(auto-fill, minmax(2.15rem, 1fr));
   gap: 0.25rem;
-  margin: 0.6rem 0;
-  padding: 0;
+  margin: 0 -0.6rem;
+  padding: 0.6rem;
+  overflow-y: auto;
   list-style: none;
 }
 
@@ -72,9 +77,9 @@ li { margin: 0 }
 .pin.behind { background: #050507; color: #e9c46a }
 
 @media (max-width: 44rem), (max-height: 34rem) {
-  .note { padding: 0.4rem 0.6rem }
+  .note { flex: none; padding: 0.4rem 0.6rem }
   .note::before, h2 { display: none }
   p { font-size: 0.9rem }
-  ol { grid-template-columns: repeat(auto-fill, minmax(1.85rem, 1fr)); gap: 0.2rem; margin: 0.2rem 0 }
+  ol { grid-template-columns: repeat(auto-fill, minmax(1.85rem, 1fr)); gap: 0.2rem; padding-block: 0.2rem; overflow: visible }
   .run { height: 2.1rem; font-size: 1rem }
 }

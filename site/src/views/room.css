@@ -46,7 +46,9 @@ h1 {
   .room { --desk-width: min(21rem, 60vw) }
   header { padding-block: 0.1rem }
   h1 { font-size: 1.15rem }
-  .desk { gap: 0.5rem; padding: 0.6rem }
+
+  /* A mouse's scroll bar would otherwise shift the buttons as it came and went. */
+  .desk { gap: 0.5rem; padding: 0.6rem; scrollbar-gutter: stable; scrollbar-width: thin }
 }
 
 @media (max-width: 44rem) and (orientation: portrait) {

@@ -36,7 +36,7 @@ pub view Room(
       />
     </header>
     <div class="stage">board()</div>
-    <div class="desk">children()</div>
+    <div id="desk" class="desk">children()</div>
     if @shows_help { <Help keys={keys} on.close={@shows_help = false}/> }
     <tooltips.Tooltips/>
   </main>

@@ -4,13 +4,13 @@ import ../input/commands { Action }
 import ../input/session { Session }
 import ../rules/space { Spot }
 
-pub view Tools(session: Session, on.run: Action) {
+pub view Tools(session: Session, on.run: Action, ...div) {
   live job = session.job
   live is_marking = session.pencil is not none
   live can_change_layer =
     @job.hand is :placing(_, _) or @job.open_headings().any(heading => heading.axis == :deep)
 
-  <div class="tools">
+  <div class="tools" ...>
     <LayerTool
       at={@job.spot()}
       disabled={@is_marking or not @can_change_layer}

@@ -39,6 +39,13 @@ pub view Workbench(order: Order) {
     @session.follow(progress.work(order))
   }
 
+  // A small desk hasn't room for both the note and a nudge.
+  task show_nudge {
+    restart on @session.nudge
+
+    if @session.nudge is none { Window.scroll("desk", 0, 0) } else { Window.scroll_to("nudge") }
+  }
+
   fn run(action: Action) {
     before = @session.work()
     @session.apply(action)
@@ -87,11 +94,11 @@ pub view Workbench(order: Order) {
       <Finished order={order} hints={@session.hints} on.again={run(:start_over)}/>
     } else {
       <Note job={@job} nudged={@nudged} on.pick={run(:pick(value))}/>
-      <Tools session={@session} on.run={run(value)}/>
+      <Tools class="dock" session={@session} on.run={run(value)}/>
       <div class="sayings">
         <div role="status">
           if @session.nudge is some(given) {
-            <div class="nudge">
+            <div id="nudge" class="nudge">
               <p class="reason">{reasons.explain(given, order.puzzle, @session.marks)}</p>
               <p class="offer">{reasons.offer(given)}</p>
             </div>
