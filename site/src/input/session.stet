@@ -64,6 +64,9 @@ pub fn Session.follow(edit self, work: Work) {
 pub fn Session.pulled_to(self) -> Point? { (try @job.grip()).pulled_to(try @drag?.pointer) }
 
 pub fn Session.apply(edit self, action: Action) {
+  // No key, button or touch that arrives here can change a sign that's lit.
+  claim if (old @job).bench.is_lit() { @work() == (old self).work() }
+
   // Hints count until the sign is lit, and nothing refunds one.
   spec is_bent_again = (old @job).bench.is_lit() and action == :start_over
   claim if is_bent_again {

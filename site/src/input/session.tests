@@ -124,10 +124,7 @@ test "no string of actions panics, or changes a sign once it's lit" (actions: Li
   }
 
   while not session.job.bench.is_lit() { session.apply(:hint) }
-  for action in actions {
-    if action != :start_over { session.apply(action) }
-  }
-
+  for action in actions { session.apply(action) }
   expect session.letters() == "RDLBUF"
 }
 

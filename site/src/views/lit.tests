@@ -1,5 +1,5 @@
 import test_tabs { BoundingBox, css }
-import ./phone { Phone, open_phone }
+import ./phone { Phone, any_size, link_to, open_phone, shortest_sign }
 
 with test_tabs
 
@@ -46,4 +46,44 @@ test "a lit sign is cleared only if that's confirmed, and the street keeps its s
   phone.visit("/?order=books")
   seat.bend("RDLULURDRURDRDRDL")
   expect tab.is_visible("17 runs of one glass tube, bent with no hints.")
+}
+
+// The button that confirms is clear of everywhere that a button can be tapped or swiped to.
+fn expect_to_be_asked(phone: Phone, button: Str) {
+  saved = ["progress", "studio"].map(slot => phone.tab.stored(:unsent, slot))
+  place = phone.press(button)
+  for _ in 0..2 { phone.tap(place) }
+  expect ["progress", "studio"].map(slot => phone.tab.stored(:unsent, slot)) == saved
+  expect phone.sees("dialog button")
+  accept = phone.tab.bounding_box(css("dialog .danger"))
+  expect not phone.tab.bounding_boxes(css(".desk, header button")).any(it => it.overlaps(accept))
+  phone.tab.tap("Keep it")
+}
+
+test "on any screen, whatever can't be undone asks first, and more taps on the same place don't confirm it" {
+  set_time_limit(5m)
+  phone = open_phone(any_size(), link_to(shortest_sign))
+  phone.seat().bend("RDL")
+  for button in ["Bend it again", "Start over"] { expect_to_be_asked(phone, button) }
+
+  phone.visit("/?room=studio")
+  phone.drag(phone.seat(), [(1, 1), (1, 4)])
+  phone.press("Start over")
+  expect_to_be_asked(phone, "Remove Untitled")
+}
+
+test "on a phone, more taps on the tool that lit a sign press nothing" {
+  set_time_limit(5m)
+  phone = open_phone(each((360, 560), (360, 640), (390, 844), (568, 260), (844, 390)), "/")
+  for (address, bends, tool) in [
+    ("/?order=bistro", "DRULDRU", "Nudge"),
+    (link_to(shortest_sign), "RD", "Hint"),
+  ] {
+    phone.visit(address)
+    phone.seat().bend(bends)
+    place = phone.press(tool)
+    for _ in 0..3 { phone.tap(place) }
+    expect phone.tab.is_visible("It's lit!") and phone.tab.count(css("dialog")) == 0
+    expect phone.tab.address() == address
+  }
 }
