@@ -63,6 +63,7 @@ class Tests(InChromium):
         self.visit("?order=bistro")
         self.press("hRULDRUL")
         self.click("Bend it again")
+        self.click("Clear it")
         self.press("hhh")
         self.visit(gift)
         self.press("hD")

@@ -68,12 +68,7 @@ pub fn Session.apply(edit self, action: Action) {
   claim if (old @job).bench.is_lit() { @work() == (old self).work() }
 
   // Hints count until the sign is lit, and nothing refunds one.
-  spec is_bent_again = (old @job).bench.is_lit() and action == :start_over
-  claim if is_bent_again {
-    @hints == 0 and @job.bench.laid().is_empty() and @marks.is_blank()
-  } else {
-    @hints >= old @hints
-  }
+  claim @hints >= old @hints
 
   // A hint that changes the tube or the marks is counted, and nothing but a hint or a nudge is.
   claim if action == :hint and @has_changed_from(old self) { @hints == old @hints + 1 }
@@ -92,7 +87,7 @@ pub fn Session.apply(edit self, action: Action) {
 
   // No nudge shows unless it was asked for, and one stays just until a run or a mark changes.
   claim if action != :nudge or old @nudge is not none {
-    @nudge == if is_bent_again or @has_changed_from(old self) { none } else { old @nudge }
+    @nudge == if @has_changed_from(old self) { none } else { old @nudge }
   }
 
   // The pencil changes no run, and whatever is marked, a bend does just what it would on the job.
@@ -115,10 +110,7 @@ pub fn Session.apply(edit self, action: Action) {
       }
   }
 
-  if @job.bench.is_lit() {
-    if action == :start_over { self = Session(Bench(@job.bench.puzzle), @answer) }
-    return
-  }
+  if @job.bench.is_lit() { return }
 
   // Only a change to the tube or the marks is a step to undo, and a stroke of the pencil is just
   // one.
@@ -128,6 +120,17 @@ pub fn Session.apply(edit self, action: Action) {
   if @job.bench == before.job.bench and @marks == before.marks { return }
   @nudge = none
   if is_new_step { @history.record(before) }
+}
+
+// Clears a lit sign, and its count of hints. This can't be undone, so it isn't an Action.
+pub fn Session.bend_again(edit self) {
+  claim if (old @job).bench.is_lit() {
+    @hints == 0 and @job.bench.laid().is_empty() and @marks.is_blank() and @nudge is none
+  } else {
+    @work() == (old self).work()
+  }
+
+  if @job.bench.is_lit() { self = Session(Bench(@job.bench.puzzle), @answer) }
 }
 
 spec fn Session.has_changed_from(self, earlier: Session) -> Bool {

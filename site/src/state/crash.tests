@@ -77,7 +77,7 @@ test "an old save's hints still count, and its score stands until it's beaten" {
   expect seat.tab.is_visible("8 runs of one glass tube, bent with 2 hints.")
   for (hints, best) in [(3, "2 hints"), (1, "1 hint")] {
     seat.tab.visit("/?order=bistro")
-    seat.tab.click("Bend it again")
+    seat.bend_again()
     for _ in 0..hints { seat.tab.press("h") }
     seat.bend("DRULDRUL"[hints..])
     expect captions(seat.tab)[0] == "The Snail, with {best}"

@@ -1,5 +1,6 @@
 import test_tabs { BoundingBox, css }
 import ./phone { Phone, any_size, link_to, open_phone, shortest_sign }
+import ./seat { open_order }
 
 with test_tabs
 
@@ -46,6 +47,25 @@ test "a lit sign is cleared only if that's confirmed, and the street keeps its s
   phone.visit("/?order=books")
   seat.bend("RDLULURDRURDRDRDL")
   expect tab.is_visible("17 runs of one glass tube, bent with no hints.")
+}
+
+test "an Enter too many keeps a lit sign" {
+  seat = open_order("bistro")
+  seat.bend("DRULDRUL")
+  seat.tab.press_in("Bend it again", "enter")
+  expect seat.tab.is_visible("Clear this sign?")
+  seat.tab.press(each("enter", "escape"))
+  expect seat.tab.is_visible("The Snail") and not seat.tab.is_visible("Clear this sign?")
+}
+
+test "the question goes if another tab bends the sign again, so that a yes can't clear newer work" {
+  (asked, other) = (open_order("bistro"), open_order("bistro"))
+  asked.bend("DRULDRUL")
+  asked.tab.click("Bend it again")
+  expect asked.tab.is_visible("Clear this sign?")
+  other.bend_again()
+  other.bend("DR")
+  expect not asked.tab.is_visible("Clear this sign?") and asked.laid() == "↓ →"
 }
 
 // The button that confirms is clear of everywhere that a button can be tapped or swiped to.

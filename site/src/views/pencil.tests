@@ -31,7 +31,7 @@ test "marks are drawn, clash with the tube, are undone in order, and don't keep 
   expect seat.laid() == "↓ →" and seat.marks_in(4) == "o!ooooo"
   seat.bend("ULDRUL")
   expect tab.is_visible("8 runs of one glass tube, bent with no hints.")
-  tab.click("Bend it again")
+  seat.bend_again()
   expect seat.marks() == List.filled(5, ".......")
   tab.reload()
   expect seat.marks() == List.filled(5, ".......")

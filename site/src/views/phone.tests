@@ -82,7 +82,7 @@ fn Opening.shows(self, box: BoundingBox) -> Bool {
 
 fn Phone.opening(self, selector: Str, showing: Str) -> Opening {
   var frame = @window, swiped = @window
-  for scroller in [".desk", ".note ol", ".sayings"] {
+  for scroller in [".desk", ".note ol", ".sayings", ".finished"] {
     if @tab.count(css("{scroller} :is({selector})", showing: showing)) == 0 { continue }
     box = @tab.bounding_box(css(scroller))
     top = max(frame.y, box.y)
@@ -157,8 +157,13 @@ pub fn Phone.press(self, label: Str) -> ignorable BoundingBox {
 
 // Taps the middle of a place on the screen, whatever is there now, and lets a second pass.
 pub fn Phone.tap(self, place: BoundingBox) {
-  top = @tab.bounding_box(css("html")).y
-  @tab.finger_down(css("html"), place.x + place.width / 2.0, place.y + place.height / 2.0 - top)
+  layer = css(if @tab.count(css("dialog")) > 0 { "dialog" } else { "html" })
+  origin = @tab.bounding_box(layer)
+  @tab.finger_down(
+    layer,
+    place.x + place.width / 2.0 - origin.x,
+    place.y + place.height / 2.0 - origin.y,
+  )
   @tab.finger_up()
   wait(1s)
 }

@@ -42,10 +42,14 @@ h1 {
   background: var(--panel);
 }
 
+/* A question goes over the board, where no button asks one, so that a tap too many can't answer it. */
+.room :global(dialog.confirm) { right: var(--desk-width); max-width: calc(100% - var(--desk-width) - 1rem); overflow-wrap: anywhere }
+
 @media (max-width: 44rem), (max-height: 34rem) {
   .room { --desk-width: min(21rem, 60vw) }
   header { padding-block: 0.1rem }
   h1 { font-size: 1.15rem }
+  .room :global(dialog.confirm) { padding: 1rem }
 
   /* A mouse's scroll bar would otherwise shift the buttons as it came and went. */
   .desk { gap: 0.5rem; padding: 0.6rem; scrollbar-gutter: stable; scrollbar-width: thin }
@@ -59,4 +63,10 @@ h1 {
   }
 
   .desk { border-left: 0 }
+
+  .room :global(dialog.confirm) {
+    inset: 3rem 0 calc(100% - 3rem - var(--board-height));
+    max-width: calc(100% - 2rem);
+    max-height: calc(var(--board-height) - 1rem);
+  }
 }

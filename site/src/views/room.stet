@@ -1,5 +1,6 @@
 // The layout of a screen where glass is bent: a bar, a board, and a column beside it.
 import icons { Icon }
+import widgets/dialog
 import widgets/shortcuts { Command }
 import widgets/tooltips
 import ../input/commands { Action }
@@ -38,6 +39,7 @@ pub view Room(
     <div class="stage">board()</div>
     <div id="desk" class="desk">children()</div>
     if @shows_help { <Help keys={keys} on.close={@shows_help = false}/> }
+    <dialog.ConfirmDialog/>
     <tooltips.Tooltips/>
   </main>
 }

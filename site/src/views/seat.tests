@@ -65,6 +65,10 @@ pub fn Seat.bend(self, letters: Str) {
   }
 }
 
+pub fn Seat.bend_again(self) {
+  for button in ["Bend it again", "Clear it"] { @tab.click(button) }
+}
+
 pub fn Seat.message(self) -> Text { @tab.texts(css(".message")).join("") }
 
 // The directions that are penciled in on the note.

@@ -1,6 +1,5 @@
 // The signs that a player has put aside in the studio.
 import icons { Icon }
-import widgets/dialog
 import ../rules/design { Design }
 import ../state/draft
 import ./picture { Picture }
@@ -16,7 +15,6 @@ pub view Shelf(on.choose: Design) {
         <Shelved code={code} on.choose={on.choose(value)}/>
       }
     </ul>
-    <dialog.ConfirmDialog/>
   </section>
 }
 

@@ -31,10 +31,10 @@ test "work outlasts a reload, and the street shows how far each order has got" {
 test "a sign stays lit on the street while it's bent again, and keeps its best score" {
   seat = open_order("bistro")
   seat.bend("DRULDRUL")
-  seat.tab.click("Bend it again")
+  seat.bend_again()
   for _ in 0..8 { seat.tab.press("h") }
   expect seat.tab.is_visible("8 runs of one glass tube, bent with 8 hints.")
-  seat.tab.click("Bend it again")
+  seat.bend_again()
   seat.tab.click("All orders")
   expect captions(seat.tab)[0] == "The Snail, with no hints"
 }
@@ -42,7 +42,7 @@ test "a sign stays lit on the street while it's bent again, and keeps its best s
 test "a better score replaces the one on the street" {
   seat = open_order("bistro")
   for _ in 0..8 { seat.tab.press("h") }
-  seat.tab.click("Bend it again")
+  seat.bend_again()
   seat.tab.click("Hint")
   seat.bend("RULDRUL")
   seat.tab.click("All orders")

@@ -15,5 +15,19 @@
   .sayings { flex-basis: auto; overflow: visible }
   .sayings p.advice { margin-top: 0.5rem }
   .nudge { margin-bottom: 0.5rem; padding: 0.4rem 0.6rem; font-size: 0.9rem }
-  .finished { gap: 0.6rem; padding-block: 0.6rem }
+
+  /* This leaves the foot of the desk bare, since a finger may still be tapping where Nudge or Hint was. */
+  .finished {
+    display: flex;
+    flex: 1;
+    flex-wrap: wrap;
+    place-content: safe center;
+    gap: clamp(0.3rem, 1.2svh, 0.6rem);
+    margin: -0.6rem -0.6rem 2.75rem;
+    padding: 0.4rem 0.6rem;
+    overflow-y: auto;
+  }
+
+  .finished h2 { width: 100%; font-size: clamp(1.8rem, 5.5svh, 2.6rem) }
+  .finished p { width: 100%; font-size: 0.9rem }
 }

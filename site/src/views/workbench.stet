@@ -1,5 +1,6 @@
 // The screen where an order is solved.
 import icons
+import widgets/dialog
 import widgets/shortcuts
 import ../input/commands { Action }
 import ../input/reasons
@@ -37,6 +38,7 @@ pub view Workbench(order: Order) {
     restart on progress.work(order)
 
     @session.follow(progress.work(order))
+    if not @is_lit { ask_to_bend_again.stop() }
   }
 
   // A small desk hasn't room for both the note and a nudge.
@@ -62,6 +64,21 @@ pub view Workbench(order: Order) {
     if awaits_enter { Window.focus("board") }
   }
 
+  action ask_to_bend_again() {
+    skip if running
+
+    is_sure = await dialog.confirm(
+      "Clear this sign?",
+      detail: "This can't be undone.",
+      accept: "Clear it",
+      decline: "Keep it",
+      is_destructive: true,
+    )
+    if not is_sure { return }
+    @session.bend_again()
+    progress.save(order.id, @session.work())
+  }
+
   <Room
     heading={order.customer}
     keys={commands.solving}
@@ -72,7 +89,7 @@ pub view Workbench(order: Order) {
         label="Start over"
         icon={icons.rotate_ccw}
         disabled={@job.bench.laid().is_empty() and @session.marks.is_blank()}
-        on.click={run(:start_over)}
+        on.click={if @is_lit { ask_to_bend_again() } else { run(:start_over) }}
       />
     }
     view board() {
@@ -91,7 +108,7 @@ pub view Workbench(order: Order) {
       />
     }
     if @is_lit {
-      <Finished order={order} hints={@session.hints} on.again={run(:start_over)}/>
+      <Finished order={order} hints={@session.hints} on.again={ask_to_bend_again()}/>
     } else {
       <Note job={@job} nudged={@nudged} on.pick={run(:pick(value))}/>
       <Tools class="dock" session={@session} on.run={run(value)}/>

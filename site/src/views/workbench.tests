@@ -151,7 +151,7 @@ test "a hint takes back what's wrong before it lays anything, and is counted" {
   seat.bend("URDRDBLFU")
   expect seat.tab.is_visible("11 runs of one glass tube, bent with 2 hints.")
 
-  seat.tab.click("Bend it again")
+  seat.bend_again()
   expect seat.laid() == "" and seat.tab.is_disabled("Undo")
   seat.bend("DLURDRDBLFU")
   expect seat.tab.is_visible("11 runs of one glass tube, bent with no hints.")
