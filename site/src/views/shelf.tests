@@ -152,6 +152,33 @@ test "a sign can be chosen by keyboard and bent at once, and another tab follows
   }
 }
 
+fn saved_signs(seat: Seat) -> Signs {
+  json.decode<Signs>(seat.tab.stored(:unsent, "studio") else "")
+}
+
+test "Undo doesn't cut back a sign that another tab chose, though only its color or title differs" {
+  seat = open_studio()
+  seat.tab.press("enter")
+  seat.bend("DDDRR")
+  for button in ["Mirror", "Start over", "Undo"] { seat.tab.click(button) }
+  pink = Design { tube: tube_of("10x10 1,1 D3 R4 U3") }
+  changed = each(Design { ..pink, glow: :green }, Design { ..pink, title: "Cup" })
+  name(seat, changed.title, changed.glow.label)
+  seat.tab.click("Keep bending")
+
+  other = open_studio()
+  other.tab.click(on_shelf("Untitled"))
+  expect seat.tab.is_disabled("Undo")
+  seat.tab.press_in(board(), "ctrl+z")
+  expect saved_signs(seat).board == pink.code() and saved_signs(seat).shelf == [changed.code()]
+  for it in [seat, other] {
+    expect it.message() == "The flame is at row 2, column 6. That's 3 runs so far."
+    expect shelved(it) == ["{changed.shown_title()} 3 runs"]
+    it.tab.click("Switch it on")
+    expect link(it).ends_with("={pink.code()}")
+  }
+}
+
 // Leaves Hook and then Cup on the shelf.
 fn shelve_both() -> Seat {
   seat = draw_hook()
