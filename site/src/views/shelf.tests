@@ -179,6 +179,37 @@ test "Undo doesn't cut back a sign that another tab chose, though only its color
   }
 }
 
+test "whichever sign is chosen, in whichever tab, no tab can undo or redo past it" {
+  set_time_limit(2m)
+  drawn = Design { tube: tube_of("10x10 1,1 D2 R1") }
+  chosen = each(
+    drawn,
+    Design { ..drawn, glow: :blue },
+    Design { ..drawn, title: "Cup" },
+    Design { tube: tube_of("10x10 2,1 D2 R1") },
+    Design { tube: tube_of("10x10 1,1 D2 R2") },
+  )
+
+  // The first tab has something to undo and something to redo, and the sign is on its shelf.
+  (seat, other) = (open_studio(), open_studio())
+  for key in ["enter", "down", "down", "right", "right", "ctrl+z"] { seat.tab.press(key) }
+  var signs = Signs(chosen)
+  signs.put_up(drawn)
+  seat.tab.store(:unsent, "studio", json.encode(signs))
+  expect seat.tab.is_enabled("Undo") and seat.tab.is_enabled("Redo")
+
+  each(seat, other).tab.click(on_shelf(chosen.shown_title()))
+  saved = saved_signs(seat)
+  expect saved.board == chosen.code()
+  for it in [seat, other] {
+    expect it.tab.is_disabled("Undo") and it.tab.is_disabled("Redo")
+    for key in ["ctrl+z", "ctrl+shift+z"] {
+      it.tab.press_in(board(), key)
+      expect saved_signs(it) == saved
+    }
+  }
+}
+
 // Leaves Hook and then Cup on the shelf.
 fn shelve_both() -> Seat {
   seat = draw_hook()
