@@ -5,7 +5,15 @@ import ./design { Design }
 // They're one value, so that a sign can't leave one place in a save that it doesn't reach the other
 // in. Each is kept as its code, so that a move needn't parse the whole shelf. The last one to be
 // shelved is first. Different signs have different codes, since `a_code_reads_back`.
-pub type Signs { pub readonly board: Text, pub readonly shelf: List<Text> = [] }
+pub type Signs {
+  pub readonly board: Text,
+  pub readonly shelf: List<Text> = [],
+
+  // How often a sign has been chosen. Other tabs can't tell that from the board, which may be the
+  // same.
+  pub readonly choices: Int = 0,
+}
+
 pub Signs is Json
 
 pub fn Signs.new(sign: Design) -> Signs {
@@ -19,14 +27,7 @@ spec fn Signs.has(self, sign: Design) -> Bool { @board == sign.code() or @shelf.
 // Puts a sign on the board, and shelves the one that was there. Starting over puts up a sign that
 // has no run.
 pub fn Signs.put_up(edit self, sign: Design) {
-  spec others = (old @shelf).filter(code => code != sign.code())
-  claim @board == sign.code()
-  claim @shelf
-    == if is_bare(old @board) {
-      others
-    } else {
-      [old @board] + others.filter(code => code != old @board)
-    }
+  claim @has_put_up(sign, old self)
 
   // No sign that has a run is lost.
   claim every kept: Design {
@@ -36,6 +37,25 @@ pub fn Signs.put_up(edit self, sign: Design) {
   @shelf.retain(code => code != sign.code())
   @shelve()
   @board = sign.code()
+}
+
+// Puts up a sign from the shelf.
+pub fn Signs.choose(edit self, sign: Design) {
+  claim @has_put_up(sign, old self) and @choices == old @choices + 1
+
+  @put_up(sign)
+  @choices += 1
+}
+
+spec fn Signs.has_put_up(self, sign: Design, earlier: Signs) -> Bool {
+  others = earlier.shelf.filter(code => code != sign.code())
+  @board == sign.code()
+    and @shelf
+      == if is_bare(earlier.board) {
+        others
+      } else {
+        [earlier.board] + others.filter(code => code != earlier.board)
+      }
 }
 
 // Bends, titles or colors the sign that the player has `seen` on the board. If another tab has just

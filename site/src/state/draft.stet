@@ -18,6 +18,7 @@ live saved = storage.slot("studio", Signs(@old_draft else blank), area: :unsent)
 
 pub live sign = Design.from_code(@saved.value.board) else blank
 pub live shelf = @saved.value.shelf
+pub live choices = @saved.value.choices
 
 task carry_over {
   run while crash.has_recovered
@@ -41,6 +42,8 @@ pub fn save(draft: Design) {
 }
 
 pub fn put_up(next: Design) { @saved.change(it => it.put_up(next)) }
+
+pub fn choose(next: Design) { @saved.change(it => it.choose(next)) }
 
 // This is the only way to remove a sign. The screen has to draw a <dialog.ConfirmDialog/>.
 pub action ask_to_remove(shelved: Design) {

@@ -21,13 +21,22 @@ pub view Studio() {
   var keys = shortcuts.Listener()
   live usable = if @sketch.tube.runs.is_empty() { commands.bending } else { commands.designing }
 
-  // A new sketch has no history, so Undo can't erase the other tab's work.
+  // A new sketch has no history, so Undo can't erase another tab's work, or cut back a chosen sign.
+  fn start_afresh() {
+    @sketch = Sketch(draft.sign.tube)
+    @is_lit = false
+  }
+
   task follow_other_tabs {
     restart on draft.sign.tube
 
-    if draft.sign.tube == @sketch.tube { return }
-    @sketch = Sketch(draft.sign.tube)
-    @is_lit = false
+    if draft.sign.tube != @sketch.tube { start_afresh() }
+  }
+
+  task follow_choices {
+    restart on draft.choices
+
+    start_afresh()
   }
 
   fn run(action: Action) {
@@ -41,9 +50,7 @@ pub view Studio() {
   }
 
   fn choose(sign: Design) {
-    draft.put_up(sign)
-    @sketch = Sketch(sign.tube)
-    @is_lit = false
+    draft.choose(sign)
     Window.focus("board")
   }
 
