@@ -100,6 +100,36 @@ test "a broken link says so, and leads to the street" {
   expect tab.is_visible("Tonight's orders")
 }
 
+fn refusal(code: Str) -> Text {
+  tab = open_tab("/?gift={code}")
+  expect becomes_true(60s, () => tab.is_visible("See the other orders"))
+  expect tab.count(css("canvas")) == 0
+  said = tab.texts(css("h1, p")).join(": ")
+  tab.click("See the other orders")
+  expect tab.is_visible("Tonight's orders")
+  said
+}
+
+test "a link whose tube is all on the back layer is refused, and one glowing cell is enough" {
+  expect refusal("MTB4MTAgMCwwQiBSMiBEMiBSMnxwaW5rfA")
+    == "Broken glass: This link doesn't hold a puzzle."
+
+  tab = open_tab("/?gift=MTB4MTAgMCwwQiBSMiBEMiBGfHBpbmt8")
+  expect becomes_true(5s, () => tab.count(css(".note")) == 1)
+  Seat { tab, grid: Grid { width: 3, height: 3 } }.bend("RDF")
+  expect tab.is_visible("It's lit!")
+}
+
+test "a link that's too tangled says so, and one that's cut short says that" {
+  set_time_limit(2m)
+  tangled =
+    "MTB4MTAgMSwzIEwxIFUxIEIgVTEgUjEgVTEgTDEgRiBSMiBEMiBMMSBCIFIxIEQzIFIxIEYgUjIgQiBSMSBVMyBSMSBG"
+      + "IEwxIFUyIFIyIEIgTDEgRDEgUjEgRDEgRiBEMSBMMXxwaW5rfA"
+  expect refusal(tangled) == "Tangled glass: This sign is too tangled to be a puzzle."
+  expect refusal("MTB4MTAgMSwxIEQzIFI0")
+    == "Broken glass: This link doesn't hold a puzzle. It may have been cut short, so ask for it again."
+}
+
 test "the note says so if just one cell glows" {
   tab = open_gift(open_blank_tab(), "10x10 1,1 B R1 D1").tab
   expect tab.texts(css(".note p")) == ["1 cell glows. 3 painted black."]
