@@ -4,7 +4,7 @@ import ./bench { Bench, only_an_answer_lights }
 import ./order { Glow, Order }
 import ./route
 import ./setter
-import ./space { Grid }
+import ./space { Grid, Spot }
 import ./tube { Tube }
 
 pub const grid = Grid { width: 10, height: 10 }
@@ -50,6 +50,9 @@ pub fn Design.order(self) -> Order? {
   claim (result is not none) == (@has_fair_length() and setter.set(@tube.cropped()) succeeds)
   claim if result is some(made) { made.id == "gift {route.write(made.answer)}" }
 
+  // A sign that's lit has something that glows.
+  claim if result is some(made) { has_a_glowing_cell(made.answer) }
+
   if not @has_fair_length() { return none }
   answer = @tube.cropped()
   puzzle = setter.set(answer) catch _ { return none }
@@ -62,6 +65,10 @@ pub fn Design.order(self) -> Order? {
     answer,
     puzzle,
   }
+}
+
+spec fn has_a_glowing_cell(shape: Tube) -> Bool {
+  any cell: Spot { tube.has_glass(shape.runs, cell.x, cell.y, space.front) }
 }
 
 // A link carries the tube, the color and the title of any sign that the studio can make.

@@ -46,3 +46,11 @@ test "a tube that's too short or too long makes no puzzle" {
     tube: tube_of("10x10 1,0" + zigzag + " D2 R1" + " D1 R1 U1 R1".repeat(4)),
   }.order() is none
 }
+
+test "a code that's cut anywhere is refused, or else has lost only the end of its title" {
+  whole = Design { tube: tube_of("10x10 2,3 R3 D2 L1"), glow: :green, title: "Happy birthday" }
+  code = whole.code()
+  opened = List.filled_by(code.size, size => Design.from_code(code[..size])).filter_map(it => it)
+  expect opened.any(it => it.title == "Happy b")
+  expect opened.all(it => it == Design { ..whole, title: it.title } and whole.title.starts_with(it.title))
+}

@@ -130,6 +130,19 @@ test "a link that's too tangled says so, and one that's cut short says that" {
     == "Broken glass: This link doesn't hold a puzzle. It may have been cut short, so ask for it again."
 }
 
+test "a whole link is never said to be cut short, or to be tangled if it isn't" {
+  set_time_limit(2m)
+  zigzag = " D1 R1 U1 R1".repeat(4) + " D2 L1" + " D1 L1 U1 L1".repeat(4)
+  path = each(
+    "10x10 2,3",
+    "10x10 2,3 R1 D1",
+    "10x10 1,0" + zigzag + " D2 R1" + " D1 R1 U1 R1".repeat(4),
+    "10x10 0,0B" + " R1 D1".repeat(9),
+  )
+  expect refusal(Design { tube: tube_of(path) }.code())
+    == "Broken glass: This link doesn't hold a puzzle."
+}
+
 test "the note says so if just one cell glows" {
   tab = open_gift(open_blank_tab(), "10x10 1,1 B R1 D1").tab
   expect tab.texts(css(".note p")) == ["1 cell glows. 3 painted black."]
