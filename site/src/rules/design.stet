@@ -37,7 +37,27 @@ pub fn Design.shown_title(self) -> Text {
 
 pub fn Design.has_fair_length(self) -> Bool { fewest_runs <= @tube.runs.size <= most_runs }
 
-// Runs the setter, which may take seconds. This is none if the sign is too short, too long or too
+// Whether the sign is fit to be given to the setter, which may still find it too tangled.
+pub fn Design.holds_a_puzzle(self) -> Bool {
+  claim result == (@has_fair_length() and has_a_glowing_cell(@tube))
+
+  // The studio starts every tube on the front layer, so only the length matters for its signs.
+  claim if @tube.start.layer == space.front { result == @has_fair_length() }
+
+  @has_fair_length() and reaches_the_front(@tube)
+}
+
+fn reaches_the_front(shape: Tube) -> Bool {
+  claim result == has_a_glowing_cell(shape)
+
+  shape.runs.any(run => run.from.layer == space.front or run.to.layer == space.front)
+}
+
+spec fn has_a_glowing_cell(shape: Tube) -> Bool {
+  any cell: Spot { tube.has_glass(shape.runs, cell.x, cell.y, space.front) }
+}
+
+// Runs the setter, which may take seconds. This is none if the sign holds no puzzle, or is too
 // tangled. A link has no pins in it, so it can't bring a puzzle that has two answers.
 pub fn Design.order(self) -> Order? {
   claim if result is some(made) {
@@ -47,14 +67,15 @@ pub fn Design.order(self) -> Order? {
       and made.title == @shown_title()
   }
 
-  claim (result is not none) == (@has_fair_length() and setter.set(@tube.cropped()) succeeds)
+  claim (result is not none) == (@holds_a_puzzle() and setter.set(@tube.cropped()) succeeds)
   claim if result is some(made) { made.id == "gift {route.write(made.answer)}" }
 
   // A sign that's lit has something that glows.
   claim if result is some(made) { has_a_glowing_cell(made.answer) }
 
-  if not @has_fair_length() { return none }
+  if not @holds_a_puzzle() { return none }
   answer = @tube.cropped()
+  prove reaches_the_front(answer)
   puzzle = setter.set(answer) catch _ { return none }
   Order {
     id: "gift {route.write(answer)}",
@@ -65,10 +86,6 @@ pub fn Design.order(self) -> Order? {
     answer,
     puzzle,
   }
-}
-
-spec fn has_a_glowing_cell(shape: Tube) -> Bool {
-  any cell: Spot { tube.has_glass(shape.runs, cell.x, cell.y, space.front) }
 }
 
 // A link carries the tube, the color and the title of any sign that the studio can make.

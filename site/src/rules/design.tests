@@ -52,5 +52,7 @@ test "a code that's cut anywhere is refused, or else has lost only the end of it
   code = whole.code()
   opened = List.filled_by(code.size, size => Design.from_code(code[..size])).filter_map(it => it)
   expect opened.any(it => it.title == "Happy b")
-  expect opened.all(it => it == Design { ..whole, title: it.title } and whole.title.starts_with(it.title))
+  expect opened.all(
+    it => it == Design { ..whole, title: it.title } and whole.title.starts_with(it.title)
+  )
 }

@@ -26,7 +26,10 @@ pub view Share(sign: Design) {
 
   match @verdict {
     :thinking => <p class="message" role="status">"The setter is looking for other answers…"</p>
-    :refused => <p class="message remark" role="status">
+    :no_puzzle => <p class="message remark" role="status">
+      "This can't be a puzzle, since none of it glows."
+    </p>
+    :too_tangled => <p class="message remark" role="status">
       "This is too tangled for the setter to be sure that it has one answer. Try fewer runs of 1, or less black."
     </p>
     :set(order) => {
@@ -48,25 +51,36 @@ fn describe_pins(count: Int) -> Text {
 }
 
 pub view Gift(code: Text) {
+  if Design.from_code(code) is some(sign) {
+    <Unwrapped sign={sign}/>
+  } else {
+    <Refusal heading="Broken glass">
+      "This link doesn't hold a puzzle. It may have been cut short, so ask for it again."
+    </Refusal>
+  }
+}
+
+view Unwrapped(sign: Design) {
   var verdict = Verdict.thinking
 
-  task consult_setter {
-    @verdict = if Design.from_code(code) is some(sign) {
-      await setting.judge(sign)
-    } else {
-      :refused
-    }
-  }
+  task consult_setter { @verdict = await setting.judge(sign) }
 
   match @verdict {
     :set(order) => <Workbench order={order}/>
     :thinking => <main class="interlude">
       <p role="status">"The setter is checking this sign…"</p>
     </main>
-    :refused => <main class="interlude">
-      <h1 class="neon">"Broken glass"</h1>
-      <p>"This link doesn't hold a puzzle. It may have been cut short, so ask for it again."</p>
-      <a class="button primary" href="?">"See the other orders"</a>
-    </main>
+    :no_puzzle => <Refusal heading="Broken glass">"This link doesn't hold a puzzle."</Refusal>
+    :too_tangled => <Refusal heading="Tangled glass">
+      "This sign is too tangled to be a puzzle."
+    </Refusal>
   }
+}
+
+view Refusal(heading: Str, children: view()) {
+  <main class="interlude">
+    <h1 class="neon">{heading}</h1>
+    <p>children()</p>
+    <a class="button primary" href="?">"See the other orders"</a>
+  </main>
 }

@@ -93,6 +93,12 @@ test "a sign that's too tangled to check gets no link" {
   expect not tab.is_visible("Copy the link")
 }
 
+test "a draft that's all on the back layer, which only a save made by hand can be, gets no link" {
+  tab = switch_on("10x10 0,0B R2 D2 R2")
+  expect becomes_true(5s, () => tab.is_visible("This can't be a puzzle, since none of it glows."))
+  expect not tab.is_visible("Copy the link")
+}
+
 test "a broken link says so, and leads to the street" {
   tab = open_tab("/?gift=MTB4MTAg")
   expect becomes_true(5s, () => tab.is_visible("Broken glass"))
