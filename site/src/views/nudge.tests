@@ -153,6 +153,19 @@ test "a nudge that has no short reason says so, and then lays a run as a hint wo
   expect seat.tab.is_visible("23 runs of one glass tube, bent with 1 hint.")
 }
 
+test "each kind of nudge says what a second press will do" {
+  (id, bends, deed) = each(
+    ("bistro", "", "lay it"),
+    ("locksmith", "", "mark them"),
+    ("chapel", "", "have one run laid"),
+    ("books", "L", "take off what's wrong"),
+  )
+  seat = open_order(id)
+  seat.bend(bends)
+  seat.tab.click("Nudge")
+  expect seat.tab.texts(css(".nudge p")).last() == "Press Nudge again to {deed}, at no extra cost."
+}
+
 test "on a friend's sign, marks follow tabs, and black tube behind them is no mistake" {
   studio = Seat { tab: open_tab("/?room=studio"), grid: design.grid }
   expect becomes_true(5s, () => studio.tab.count(board()) == 1)

@@ -74,6 +74,9 @@ pub fn Seat.message(self) -> Text { @tab.texts(css(".message")).join("") }
 // The directions that are penciled in on the note.
 pub fn Seat.laid(self) -> Text { @tab.texts(css(".note .run small")).join(" ") }
 
+// The name of the run that's ringed on the note.
+pub fn Seat.in_hand(self) -> Text { @tab.name_of(css(".note [aria-current=true]")) }
+
 // The cells as they're painted, a row at a time: # glows, o is still open, and . is ruled out. It
 // looks in each cell's top right corner, where no tube reaches.
 pub fn Seat.cells(self) -> List<Text> {

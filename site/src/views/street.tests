@@ -1,4 +1,5 @@
 import test_tabs { BrowserTab, css, open_blank_tab, wait }
+import ../rules/catalog
 import ./seat { open_order }
 
 with test_tabs
@@ -66,4 +67,21 @@ test "a save that can't be read, or an order that doesn't exist, leaves a fresh 
   tab.visit("/?order=nowhere")
   expect captions(tab) == ["8 runs", "17 runs", "11 runs"]
   expect tab.is_visible("Light your first sign")
+}
+
+test "the last order leads back to the street, which has no more to take once all are lit" {
+  set_time_limit(5m)
+  seat = open_order("bistro")
+  tab = seat.tab
+  tab.set_reduced_motion(true)
+  for number, order in catalog.orders {
+    if number > 0 { tab.click("Next order") }
+    seat.bend(order.answer.runs.map(run => run.heading()?.letter else "").join(""))
+    expect tab.is_visible(order.title)
+  }
+
+  expect tab.texts(css("h1")) == ["The Paradise Motel"] and not tab.is_visible("Next order")
+  tab.click("Back to the street")
+  expect tab.is_visible("The whole street is lit.") and tab.texts(css(".tally")) == ["15 of 15 lit"]
+  expect not tab.is_visible("Take the next order")
 }

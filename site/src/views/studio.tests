@@ -46,6 +46,34 @@ test "Enter sets the start down, both on arriving and after starting over" {
   expect seat.tab.is_visible("Rise")
 }
 
+test "Take back on a bare start picks it up again, and an order's keys do nothing here" {
+  seat = open_studio()
+  seat.tab.press("enter")
+  seat.bend("R")
+  for _ in 0..2 { seat.tab.click("Take back") }
+  expect seat.message() == "Pick a cell to start from, or press Enter for row 2, column 2."
+  expect seat.tab.is_disabled("Take back")
+  for key in ["down", "enter"] { seat.tab.press(key) }
+  seat.bend("RRDDL")
+  expect seat.message() == "The flame is at row 5, column 3. That's 3 runs so far."
+  before = (seat.tab.screen(), seat.tab.stored(:unsent, "studio"))
+  for key in ["h", "g", "p", "n"] {
+    seat.tab.press(key)
+    expect (seat.tab.screen(), seat.tab.stored(:unsent, "studio")) == before
+  }
+}
+
+test "a sign that needs no pin says so, and one whose title is only spaces is Untitled" {
+  seat = open_studio()
+  for key in ["down", "enter"] { seat.tab.press(key) }
+  seat.bend("RRDDL")
+  seat.tab.click("Switch it on")
+  expect becomes_true(5s, () => seat.message() == "It has just one answer, with no bends pinned.")
+  seat.tab.type(css("input[maxlength]"), "   ")
+  for button in ["Keep bending", "Start over"] { seat.tab.click(button) }
+  expect seat.tab.texts(css(".shelf li")) == ["Untitled 3 runs"]
+}
+
 test "a sign that's started over is still on the shelf after a reload" {
   seat = open_studio()
   seat.drag([(1, 1), (4, 1), (4, 3), (2, 3)])

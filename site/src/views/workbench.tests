@@ -256,3 +256,35 @@ test "a bench that was frozen catches up when it's shown again" {
   seat.bend("L")
   expect seat.laid() == "↓ → ↑ ←"
 }
+
+test "a hint goes on from the loose end in hand, or else from the first on the note" {
+  seat = open_order("bistro")
+  for button in ["Next end", "Hint"] { seat.tab.click(button) }
+  expect seat.message() == "Nothing was out of place, so the hint laid run 8."
+  seat.tab.click("Hint")
+  expect seat.message() == "Nothing was out of place, so the hint laid run 7."
+  expect seat.in_hand() == "Run 6, length 3"
+  for button in ["Run 4, length 4", "Hint"] { seat.tab.click(button) }
+  expect seat.message() == "Nothing was out of place, so the hint laid run 1."
+  expect seat.in_hand() == "Run 2, length 6" and seat.laid() == "↓ ↑ ←"
+}
+
+test "a hint that only rubs out marks leaves the hand where it was" {
+  seat = open_order("bistro")
+  seat.mark([(0, 0)])
+  for button in ["Run 4, length 4", "Hint"] { seat.tab.click(button) }
+  expect seat.message() == "The hint rubbed out 1 mark that didn't belong."
+  expect seat.laid() == "" and seat.in_hand() == "Run 4, length 4"
+}
+
+test "a hint on a whole tube that isn't lit leaves the hand at the gap that it makes" {
+  seat = open_order("locksmith")
+  seat.bend("DLURDRDBLUF")
+  expect seat.message().starts_with("The tube is whole, but the counts don't match.")
+  seat.tab.click("Hint")
+  expect seat.message() == "The hint took back 2 runs that didn't belong."
+  expect seat.in_hand() == "Run 10, length 1"
+  seat.bend("FU")
+  expect seat.tab.is_visible("The Key")
+  expect seat.tab.is_visible("11 runs of one glass tube, bent with 1 hint.")
+}
