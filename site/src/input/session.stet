@@ -191,14 +191,14 @@ fn Session.go(edit self, heading: Heading) {
 }
 
 fn Session.hint(edit self) {
-  help = hint.give(edit @job, edit @marks, @answer) else return
+  given = hint.give(edit @job, edit @marks, @answer) else return
   @hints += 1
-  @remark = words.help(help)
+  @remark = words.hint_given(given)
 }
 
 fn Session.press_nudge(edit self) {
   if @nudge is some(given) {
-    @remark = given.carry_out(edit @job, edit @marks, @answer).map(help => words.help(help))
+    @remark = given.carry_out(edit @job, edit @marks, @answer).map(it => words.hint_given(it))
   } else {
     @nudge = Nudge(@job.bench, @marks, @answer)
     @hints += 1

@@ -52,7 +52,7 @@ pub fn numbered(noun: Str, indexes: [Int]) -> Text {
   "{noun}{if indexes.size == 1 { "" } else { "s" }} {listed(indexes.map(index => "{index + 1}"))}"
 }
 
-pub fn help(given: Hint) -> Text {
+pub fn hint_given(given: Hint) -> Text {
   match given {
     :mended(wrong) => {
       var deeds = List<Text>()

@@ -123,6 +123,16 @@ pub spec fn Bench.leads_to(self, answer: [Run]) -> Bool {
   @puzzle.is_answer(answer) and every index, laid in @runs { laid is none or laid == answer[index] }
 }
 
+// Whether a run is laid somewhere other than where this answer has it.
+pub fn Bench.is_wrong(self, index: Int, answer: [Run]) -> Bool {
+  @run(index) is some(laid) and answer.get(index) is some(run) and laid != run
+}
+
+pub fn Bench.lift_wrong(edit self, answer: [Run]) {
+  @runs =
+    List.filled_by(@runs.size, index => if @is_wrong(index, answer) { none } else { @runs[index] })
+}
+
 pub fn Bench.counts(self) -> Counts {
   claim result.are_met_by(@puzzle.grid, @laid())
 

@@ -21,17 +21,15 @@ pub fn Mistakes.new(bench: Bench, marks: Marks, answer: Tube) -> Mistakes {
   }
 
   indexes = List.filled_by(answer.runs.size, index => index)
-  Mistakes {
-    runs: indexes.count(index => bench.run(index) is some(run) and run != answer.runs[index]),
-    marks: wrong.size,
-  }
+  Mistakes { runs: indexes.count(index => bench.is_wrong(index, answer.runs)), marks: wrong.size }
 }
 
 pub fn Mistakes.are_none(self) -> Bool { @runs == 0 and @marks == 0 }
 
 pub type Hint = mended(Mistakes) | laid(index: Int)
 
-// Takes off every wrong run and mark. If there's none, this lays one more run.
+// Takes off every wrong run and mark. If there's none, this lays one more run. All that a hint
+// promises is claimed here.
 pub fn give(edit job: Job, edit marks: Marks, answer: Tube) -> Hint? {
   spec is_its_answer = (old job).bench.puzzle.is_made_from(answer)
 
@@ -52,22 +50,38 @@ pub fn give(edit job: Job, edit marks: Marks, answer: Tube) -> Hint? {
     }
   }
 
-  // It lays a run only if nothing was wrong.
+  // It reports the mistakes that there were, and lays a run only if there were none.
+  claim if result is some(:mended(wrong)) {
+    wrong == Mistakes((old job).bench, old marks, answer) and not wrong.are_none()
+  } else {
+    (old marks).are_true_of(answer.runs) and every index, run in answer.runs {
+      (old job).bench.run(index) is none or (old job).bench.run(index) == run
+    }
+  }
+
+  // It gives away no run but the one that it reports, and does nothing if it reports nothing.
   claim every index, laid in job.bench.runs {
     laid is none or laid == (old job).bench.runs[index] or result == Hint.laid(index)
   }
 
-  claim if is_its_answer and result is some(:laid(_)) {
-    (old job).bench.leads_to(answer.runs) and (old marks).are_true_of(answer.runs)
-  }
-
   claim if result is none { job.bench == (old job).bench and marks == old marks }
 
-  mistakes = Mistakes(job.bench, marks, answer)
-  marks.rub_out_wrong(answer.runs)
-  if mistakes.runs == 0 and mistakes.marks > 0 { return :mended(mistakes) }
-  match try job.hint(answer) {
-    :lifted(_) => :mended(mistakes)
-    :laid(index) => :laid(index)
+  // It always helps with an unfinished tube, and changes that unless it has marks to rub out.
+  claim if is_its_answer and not (old job).bench.is_whole() {
+    result is not none
+      and (if (old marks).are_true_of(answer.runs) { job.bench.runs != (old job).bench.runs })
   }
+
+  mistakes = Mistakes(job.bench, marks, answer)
+  if mistakes.marks > 0 { marks.rub_out_wrong(answer.runs) }
+  if mistakes.runs > 0 { job.lift_wrong(answer.runs) }
+  if not mistakes.are_none() { return :mended(mistakes) }
+
+  job.find_tip()
+  tip = try job.tip()
+  job.lay(tip.index, answer.runs[tip.index], tip.is_forward) catch _ {
+    panic("a run of the answer fits with the rest of the answer")
+  }
+
+  :laid(tip.index)
 }

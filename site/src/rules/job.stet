@@ -1,7 +1,7 @@
 // The player's work on a puzzle: the bench, and what they're doing at it.
 import ./bench { Bench }
 import ./space { Heading, Run, Spot }
-import ./tube { Refusal, Tube }
+import ./tube { Refusal }
 
 // A place where run number `index` can be laid from. A forward tip is at the run's start, and a
 // backward one is at its end, so that the note is followed in reverse.
@@ -228,71 +228,12 @@ pub fn Job.set_down(edit self, at: Spot) {
   }
 }
 
-pub type Help = lifted(count: Int) | laid(index: Int)
-
-// Takes off every run that's out of place. If there's none, this lays one more.
-pub fn Job.hint(edit self, answer: Tube) -> Help? {
-  spec is_its_answer = (old @bench).puzzle.is_made_from(answer)
-
-  // A hint leaves nothing out of place, and takes off nothing that was right.
-  claim if is_its_answer {
-    every index, laid in @bench.runs {
-      (laid is none or laid == answer.runs[index])
-        and (if (old @bench).runs[index] == answer.runs[index] { laid is not none })
-    }
-  }
-
-  claim if is_its_answer and not (old @bench).is_whole() { @bench.runs != (old @bench).runs }
-
-  // It gives away no run but the one that it reports, and does nothing if it reports nothing.
-  claim every index, laid in @bench.runs {
-    laid is none or laid == (old @bench).runs[index] or result == Help.laid(index)
-  }
-
-  claim if result is none { @bench == old @bench }
-  claim if result is not some(:lifted(_)) {
-    every index, run in answer.runs {
-      (old @bench).run(index) is none or (old @bench).run(index) == run
-    }
-  }
-
-  var lifted = 0
-  for index, run in answer.runs {
-    invariant lifted >= 0
-      and if lifted > 0 and is_its_answer {
-        any other in 0..index { @bench.runs[other] != (old @bench).runs[other] }
-      }
-
-    invariant every other, laid in @bench.runs { laid is none or laid == (old @bench).runs[other] }
-    invariant if lifted == 0 {
-      @bench == old @bench and every other in 0..index {
-        @bench.run(other) is none or @bench.run(other) == answer.runs[other]
-      }
-    }
-
-    invariant @bench.puzzle == (old @bench).puzzle
-    invariant if is_its_answer {
-      every other, laid in @bench.runs {
-        was = (old @bench).runs[other]
-        laid == if other < index and was != answer.runs[other] { none } else { was }
-      }
-    }
-
-    if @bench.run(index) is some(laid) and laid != run {
-      @bench.lift(index)
-      lifted += 1
-    }
-  }
-
+// Keeps the loose end that's in hand. From anywhere else, the hand goes to the first one.
+pub fn Job.find_tip(edit self) {
   if not @tips().any(tip => @tip() == tip) { @next_tip() }
-  if lifted > 0 { return :lifted(lifted) }
+}
 
-  tip = try @tip()
-  run = if tip.is_forward { answer.runs[tip.index] } else { answer.runs[tip.index].reversed() }
-  prove if is_its_answer and not @bench.is_whole() { @tips().has(tip) and tip.at == run.from }
-  @bend(run.heading() else panic("a tube's runs are straight")) catch _ {
-    panic("a run of the answer fits with the rest of the answer")
-  }
-
-  :laid(tip.index)
+pub fn Job.lift_wrong(edit self, answer: [Run]) {
+  @bench.lift_wrong(answer)
+  @find_tip()
 }

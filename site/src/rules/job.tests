@@ -1,4 +1,6 @@
 import ./helpers { random_tube, tube_of }
+import ./hint
+import ./marks { Marks }
 import ./puzzle { Puzzle }
 import ./setter
 
@@ -68,7 +70,7 @@ test "after any muddle the hand makes sense, and hints light the sign" (
   steps: List<Step>,
 ) {
   answer = random_tube(seed, 10)
-  var job = Job(Bench(setter.set(answer)))
+  var job = Job(Bench(setter.set(answer))), marks = Marks(answer.grid)
   for step in steps {
     match step {
       :bend(heading) => job.bend(heading) catch _ { continue }
@@ -76,7 +78,7 @@ test "after any muddle the hand makes sense, and hints light the sign" (
       :next_tip => job.next_tip()
       :pick(index) => job.pick(Int(index) % answer.runs.size)
       :set_down(x, y) => job.set_down(Spot { x: x % 6, y: y % 6 })
-      :hint => _ = job.hint(answer)
+      :hint => _ = hint.give(edit job, edit marks, answer)
     }
 
     match job.hand {
@@ -86,6 +88,6 @@ test "after any muddle the hand makes sense, and hints light the sign" (
     }
   }
 
-  for _ in 0..=answer.runs.size { _ = job.hint(answer) }
-  expect job.bench.is_lit() and job.hint(answer) is none
+  for _ in 0..=answer.runs.size { _ = hint.give(edit job, edit marks, answer) }
+  expect job.bench.is_lit() and hint.give(edit job, edit marks, answer) is none
 }
