@@ -2,6 +2,8 @@ import random
 import test_tabs { becomes_true, css, open_blank_tab, open_tab, role, wait }
 import ./rules/design { Design }
 import ./rules/helpers { tube_of }
+import ./rules/signs { Signs }
+import ./views/seat { store_signs }
 
 with test_tabs
 
@@ -54,8 +56,8 @@ test "two tabs that take turns save just what one tab would, if it were reloaded
   spiral = Design { tube: tube_of("10x10 0,0 R9 D9 L9 U7 R7 D5 L5 U3") }
   (first, second, alone) = (open_blank_tab(), open_blank_tab(), open_blank_tab(browser: "other"))
   for tab in [first, second, alone] {
-    tab.store(:local, "draft", "\"{spiral.code()}\"")
     tab.visit(address)
+    store_signs(tab, Signs(spiral))
   }
 
   for turn in 0..8 {

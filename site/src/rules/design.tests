@@ -1,5 +1,5 @@
 import ./catalog
-import ./helpers { every_answer, tube_of }
+import ./helpers { longest_sign, every_answer, tube_of }
 
 test "a design comes back from its code" (glow: Glow) {
   title = each("", "Café | 🦩 & co?", "x".repeat(longest_title))
@@ -29,10 +29,7 @@ test "no order of the shop's could share a save with a friend's sign" {
 }
 
 test "signs of 3 and of 48 runs make puzzles, and one of 49 is too long" {
-  var longest = tube_of(
-    "10x10 6,6 D2 R3 B D1 L2 U1 L3 U1 L3 U3 R2 D2 L1 F L2 U1 R3 U3 R3 U2 R2 D5 L2 B U2 R1 "
-      + "U2 L2 D2 L3 F U2 R1 B U1 R2 F L4 B L1 D1 F D3 B D3 F R2 D1"
-  )
+  var longest = tube_of(longest_sign)
   expect Design { tube: longest }.order()?.puzzle.lengths.size == 48
   longest.grow(:dip)
   expect longest.runs.size == 49 and not Design { tube: longest }.has_fair_length()

@@ -9,6 +9,13 @@ import ./tube { Tube }
 
 pub fn tube_of(text: Str) -> Tube { route.parse(text) else panic("{text} isn't a route") }
 
+// Routes of the fewest runs that a studio sign can have, and of the most.
+pub const shortest_sign = "10x10 2,3 R3 D2 L1"
+
+pub const longest_sign =
+  "10x10 6,6 D2 R3 B D1 L2 U1 L3 U1 L3 U3 R2 D2 L1 F L2 U1 R3 U3 R3 U2 R2 D5 L2 B U2 R1 "
+    + "U2 L2 D2 L3 F U2 R1 B U1 R2 F L4 B L1 D1 F D3 B D3 F R2 D1"
+
 // A row at a time, with o for glows and x for dark.
 pub fn drawing(marks: Marks) -> List<Text> {
   marks.rows.map(row => row.map(mark => [".", "o", "x"][Int(mark)]).join(""))

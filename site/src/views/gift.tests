@@ -1,14 +1,14 @@
 import test_tabs { BrowserTab, becomes_true, css, open_blank_tab, open_tab, wait }
 import ../rules/helpers { tube_of }
+import ../rules/signs { Signs }
 import ../rules/space { Grid }
-import ./seat { Seat, open_gift }
+import ./seat { open_gift, open_studio, store_signs, try_it_yourself, visit_gift, wait_for_gift }
 
 with test_tabs
 
 fn switch_on(path: Str) -> BrowserTab {
-  tab = open_blank_tab()
-  tab.store(:local, "draft", "\"{Design { tube: tube_of(path) }.code()}\"")
-  tab.visit("/?room=studio")
+  tab = open_studio().tab
+  store_signs(tab, Signs(Design { tube: tube_of(path) }))
   tab.click("Switch it on")
   tab
 }
@@ -25,12 +25,9 @@ test "a friend who opens the link gets the puzzle with its pin, and sees the tit
   expect tab.is_visible("Copied") and tab.copied() == tab.value("Link to the puzzle")
 
   (_, query) = tab.value("Link to the puzzle").cut('?')
-  friend = Seat {
-    tab: open_tab("/?{query else ""}", browser: "friend"),
-    grid: Grid { width: 4, height: 4 },
-  }
-
-  expect becomes_true(5s, () => friend.tab.texts(css(".note li")).join(" ") == "A 1 1 2 B 2 1 1 Z")
+  friend =
+    wait_for_gift(open_tab("/?{query else ""}", browser: "friend"), Grid { width: 4, height: 4 })
+  expect friend.tab.texts(css(".note li")).join(" ") == "A 1 1 2 B 2 1 1 Z"
   friend.bend("RBRDF")
   expect not friend.tab.is_visible("Two sparks")
   friend.bend("D")
@@ -42,11 +39,9 @@ test "a link keeps its color, and a sign with no title is called Untitled" {
   expect becomes_true(5s, () => tab.is_visible("Try it yourself"))
   tab.click("Green")
   link = tab.value("Link to the puzzle")
-  tab.click("Try it yourself")
-  expect becomes_true(5s, () => tab.count(css(".note")) == 1)
+  seat = try_it_yourself(tab, Grid { width: 4, height: 3 })
   expect tab.address().cut('?').1 == link.cut('?').1
 
-  seat = Seat { tab, grid: Grid { width: 4, height: 3 } }
   seat.bend("RDL")
   expect tab.is_visible("Untitled")
   wait(3s)
@@ -57,9 +52,7 @@ test "a title that's typed past the limit still makes a link that opens" {
   tab = switch_on("10x10 2,3 R3 D2 L1")
   expect becomes_true(5s, () => tab.is_visible("Try it yourself"))
   tab.type(css("input[maxlength]"), "é".repeat(45))
-  tab.click("Try it yourself")
-  expect becomes_true(5s, () => tab.count(css(".note")) == 1)
-  Seat { tab, grid: Grid { width: 4, height: 3 } }.bend("RDL")
+  try_it_yourself(tab, Grid { width: 4, height: 3 }).bend("RDL")
   expect tab.texts(css(".finished h2")) == ["é".repeat(40)]
 }
 
@@ -67,16 +60,16 @@ test "two friends' signs each keep their own work" {
   // Both begin with the same run, so either would take the other's save.
   (hook, step) = ("10x10 0,0 R2 D2 L1", "10x10 0,0 R2 D1 R1")
   tab = open_blank_tab()
-  open_gift(tab, hook).bend("RD")
-  second = open_gift(tab, step)
+  visit_gift(tab, hook).bend("RD")
+  second = visit_gift(tab, step)
   expect second.laid() == ""
   second.bend("R")
-  expect open_gift(tab, hook).laid() == "→ ↓"
-  expect open_gift(tab, step).laid() == "→"
+  expect visit_gift(tab, hook).laid() == "→ ↓"
+  expect visit_gift(tab, step).laid() == "→"
 }
 
 test "a run that's bent backward and taken back leaves the hand where it was bent from" {
-  seat = open_gift(open_blank_tab(), "10x10 0,0 R2 D2 B L2 U2")
+  seat = open_gift("10x10 0,0 R2 D2 B L2 U2")
   expect seat.tab.texts(css(".note li")).join(" ") == "A 2 2 1 2 B 2 Z"
   for _ in 0..2 { seat.tab.click("Run 5, length 2") }
   seat.bend("D")
@@ -121,8 +114,7 @@ test "a link whose tube is all on the back layer is refused, and one glowing cel
     == "Broken glass: This link doesn't hold a puzzle."
 
   tab = open_tab("/?gift=MTB4MTAgMCwwQiBSMiBEMiBGfHBpbmt8")
-  expect becomes_true(5s, () => tab.count(css(".note")) == 1)
-  Seat { tab, grid: Grid { width: 3, height: 3 } }.bend("RDF")
+  wait_for_gift(tab, Grid { width: 3, height: 3 }).bend("RDF")
   expect tab.is_visible("It's lit!")
 }
 
@@ -150,7 +142,7 @@ test "a whole link is never said to be cut short, or to be tangled if it isn't" 
 }
 
 test "the note says so if just one cell glows" {
-  tab = open_gift(open_blank_tab(), "10x10 1,1 B R1 D1").tab
+  tab = open_gift("10x10 1,1 B R1 D1").tab
   expect tab.texts(css(".note p")) == ["1 cell glows. 3 painted black."]
 }
 
@@ -158,7 +150,7 @@ test "the note says so if just one cell glows" {
 const crowded = "10x10 0,0 R2 D2 B L2 U2"
 
 test "a pin on the back layer hides neither a pin nor an arrow in its cell" {
-  seat = open_gift(open_blank_tab(), crowded)
+  seat = open_gift(crowded)
 
   // Each pin's face shows on the side that's nearest to the other.
   expect seat.color(0.05, 0.03).r > 200 and seat.color(0.18, 0.2).r < 40
@@ -169,7 +161,7 @@ test "a pin on the back layer hides neither a pin nor an arrow in its cell" {
 }
 
 test "an arrow and a pin that share a cell can each be tapped" {
-  seat = open_gift(open_blank_tab(), crowded)
+  seat = open_gift(crowded)
   seat.tap(0.3, 2.3)
   expect seat.laid() == "" and seat.message().starts_with("Run 4 is 2 long, and ends at row 3")
   seat.tap(-0.08, -0.08)

@@ -1,6 +1,7 @@
 import test_tabs { BoundingBox, css }
-import ./phone { Phone, any_size, link_to, open_phone, shortest_sign }
-import ./seat { open_order }
+import ../rules/helpers { shortest_sign }
+import ./phone { Phone, any_size, link_to, open_phone }
+import ./seat { captions, open_order }
 
 with test_tabs
 
@@ -43,7 +44,7 @@ test "a lit sign is cleared only if that's confirmed, and the street keeps its s
   tab.tap("Clear it")
   expect tab.is_visible("Run 1, length 1") and seat.laid() == "" and tab.is_disabled("Undo")
   phone.press("All orders")
-  expect tab.texts(css(".order small"))[1] == "The Cat, with 1 hint"
+  expect captions(tab)[1] == "The Cat, with 1 hint"
   phone.visit("/?order=books")
   seat.bend("RDLULURDRURDRDRDL")
   expect tab.is_visible("17 runs of one glass tube, bent with no hints.")

@@ -1,17 +1,10 @@
-import json
-import test_tabs { becomes_true, css, open_tab, wait }
+import test_tabs { css }
 import ../rules/design { Design }
 import ../rules/helpers { tube_of }
-import ../rules/signs { Signs }
-import ./seat { Seat, board, open_gift, open_order }
+import ../rules/space { Grid }
+import ./seat { Seat, board, open_gift, open_order, open_studio, saved_signs, try_it_yourself }
 
 with test_tabs
-
-fn open_studio() -> Seat {
-  tab = open_tab("/?room=studio")
-  wait(100ms)
-  Seat { tab, grid: design.grid }
-}
 
 // Rows and columns count from 1 here, as they do on the page.
 fn draw(row: Int, column: Int, letters: Str) -> Seat {
@@ -22,8 +15,7 @@ fn draw(row: Int, column: Int, letters: Str) -> Seat {
 }
 
 fn Seat.has_saved(self, path: Str) -> Bool {
-  signs = json.decode<Signs>(@tab.stored(:unsent, "studio") else "")
-  Design.from_code(signs.board)?.tube == tube_of("10x10 {path}")
+  Design.from_code(saved_signs(@tab).board)?.tube == tube_of("10x10 {path}")
 }
 
 test "Mirror is one step of Undo, and leaves a sign to take back, bend on and shelve" {
@@ -39,7 +31,7 @@ test "Mirror is one step of Undo, and leaves a sign to take back, bend on and sh
   seat.bend("R")
   expect seat.has_saved("1,1 D3 R4 U2 R1")
   seat.tab.click("Start over")
-  expect seat.tab.texts(css(".shelf li")) == ["Untitled 4 runs"]
+  expect seat.shelved() == ["Untitled 4 runs"]
 }
 
 test "M makes half a heart whole, and a friend is set the whole heart" {
@@ -48,9 +40,7 @@ test "M makes half a heart whole, and a friend is set the whole heart" {
   tab.press("m")
   expect seat.message() == "The flame is at row 3, column 6. That's 15 runs so far."
   tab.click("Switch it on")
-  expect becomes_true(5s, () => tab.is_visible("Try it yourself"))
-  tab.click("Try it yourself")
-  expect becomes_true(5s, () => tab.count(css(".note")) == 1)
+  try_it_yourself(tab, Grid { width: 7, height: 6 })
   expect tab.texts(css(".note .run")).join(" ") == "1 2 3 1 1 1 1 2 1 1 1 1 3 2 1"
   expect tab.name_of(board())
     .ends_with("Columns: 0 of 4, 0 of 3, 0 of 4, 0 of 1, 0 of 4, 0 of 3, 0 of 4.")
@@ -122,11 +112,7 @@ test "Mirror is off until there's a run, and while the sign is switched on" {
 }
 
 test "orders and friends' signs have no Mirror" {
-  seat = if each(true, false) {
-    open_order("books")
-  } else {
-    open_gift(open_tab("/"), "10x10 0,0 R1 D2 R4")
-  }
+  seat = if each(true, false) { open_order("books") } else { open_gift("10x10 0,0 R1 D2 R4") }
 
   seat.bend("R")
   before = seat.tab.screen()

@@ -1,9 +1,9 @@
-import test_tabs { becomes_true, css, open_tab }
+import test_tabs { css, open_tab }
 import ../rules/catalog
-import ../rules/design
+import ../rules/helpers { longest_sign }
 import ../rules/space { Grid }
-import ./phone { Phone, any_size, holds, link_to, longest_sign, open_phone }
-import ./seat { Seat, board, open_order }
+import ./phone { Phone, any_size, holds, link_to, open_phone }
+import ./seat { Seat, board, open_order, open_studio, try_it_yourself, wait_for_gift }
 
 with test_tabs
 
@@ -167,17 +167,12 @@ test "each kind of nudge says what a second press will do" {
 }
 
 test "on a friend's sign, marks follow tabs, and black tube behind them is no mistake" {
-  studio = Seat { tab: open_tab("/?room=studio"), grid: design.grid }
-  expect becomes_true(5s, () => studio.tab.count(board()) == 1)
+  studio = open_studio()
   studio.tap(0.0, 0.0)
   studio.bend("RRDDBLLUU")
   studio.tab.click("Switch it on")
-  expect becomes_true(5s, () => studio.tab.is_visible("Try it yourself"))
-  studio.tab.click("Try it yourself")
-  grid = Grid { width: 3, height: 3 }
-  (seat, second) =
-    (Seat { tab: studio.tab, grid }, Seat { tab: open_tab(studio.tab.address()), grid })
-  expect becomes_true(5s, () => [seat, second].all(it => it.tab.is_visible("Pencil")))
+  seat = try_it_yourself(studio.tab, Grid { width: 3, height: 3 })
+  second = wait_for_gift(open_tab(seat.tab.address()), seat.grid)
   seat.mark_dark([(0, 1), (0, 2)])
   expect second.marks() == ["...", "x..", "x.."]
   seat.bend("RDBL")

@@ -25,12 +25,6 @@ pub fn any_size() -> (Int, Int) {
   all[each(0..all.size)]
 }
 
-pub const shortest_sign = "10x10 2,3 R3 D2 L1"
-
-pub const longest_sign =
-  "10x10 6,6 D2 R3 B D1 L2 U1 L3 U1 L3 U3 R2 D2 L1 F L2 U1 R3 U3 R3 U2 R2 D5 L2 B U2 R1 "
-    + "U2 L2 D2 L3 F U2 R1 B U1 R2 F L4 B L1 D1 F D3 B D3 F R2 D1"
-
 // The link to a friend's sign, with the widest title that one can have.
 pub fn link_to(path: Str) -> Text {
   "/?gift={Design { tube: tube_of(path), title: "W".repeat(design.longest_title) }.code()}"

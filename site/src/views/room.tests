@@ -1,5 +1,6 @@
 import test_tabs { becomes_true, css }
-import ./phone { Phone, any_size, link_to, longest_sign, open_phone, shortest_sign }
+import ../rules/helpers { longest_sign, shortest_sign }
+import ./phone { Phone, any_size, link_to, open_phone }
 
 with test_tabs
 

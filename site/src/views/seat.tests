@@ -1,25 +1,65 @@
-import test_tabs { BrowserTab, TestColor, becomes_true, css, open_tab, wait }
+// What the page tests share: ways to reach each screen, to play on it, and to read it back.
+import json
+import test_tabs { BrowserTab, TestColor, becomes_true, css, open_blank_tab, wait }
 import ../paint/frame { Frame, Point }
 import ../rules/catalog
 import ../rules/design { Design }
 import ../rules/helpers { tube_of }
+import ../rules/signs { Signs }
 import ../rules/space { Grid }
 
 // A tab that shows a board, addressed by the board's cells.
 pub data Seat { tab: BrowserTab, grid: Grid }
 
-pub fn open_order(id: Str) -> Seat {
+// These open a new tab, and the three after them use one that's open.
+pub fn open_order(id: Str) -> Seat { visit_order(open_blank_tab(), id) }
+
+pub fn open_studio() -> Seat { visit_studio(open_blank_tab()) }
+
+pub fn open_gift(path: Str) -> Seat { visit_gift(open_blank_tab(), path) }
+
+pub fn visit_order(tab: BrowserTab, id: Str) -> Seat {
   found = catalog.find(id) else panic("there's no order {id}")
-  tab = open_tab("/?order={id}")
+  tab.visit("/?order={id}")
   wait(100ms)
   Seat { tab, grid: found.puzzle.grid }
 }
 
-pub fn open_gift(tab: BrowserTab, path: Str) -> Seat {
+pub fn visit_studio(tab: BrowserTab) -> ignorable Seat {
+  tab.visit("/?room=studio")
+  wait(1s)
+  Seat { tab, grid: design.grid }
+}
+
+pub fn visit_gift(tab: BrowserTab, path: Str) -> Seat {
   sign = Design { tube: tube_of(path) }
   tab.visit("/?gift={sign.code()}")
+  wait_for_gift(tab, sign.tube.cropped().grid)
+}
+
+// A friend's sign has no note until the setter has checked it.
+pub fn wait_for_gift(tab: BrowserTab, grid: Grid) -> ignorable Seat {
   expect becomes_true(5s, () => tab.count(css(".note")) == 1)
-  Seat { tab, grid: sign.tube.cropped().grid }
+  Seat { tab, grid }
+}
+
+// Follows the link of a sign that's switched on. Its puzzle is cropped to this grid.
+pub fn try_it_yourself(tab: BrowserTab, grid: Grid) -> ignorable Seat {
+  expect becomes_true(5s, () => tab.is_visible("Try it yourself"))
+  tab.click("Try it yourself")
+  wait_for_gift(tab, grid)
+}
+
+// What the street says under its first three orders.
+pub fn captions(tab: BrowserTab) -> List<Text> { tab.texts(css(".order small"))[..3] }
+
+pub fn saved_signs(tab: BrowserTab) -> Signs {
+  json.decode<Signs>(tab.stored(:unsent, "studio") else "")
+}
+
+// Saves the studio's signs as another tab would. The tab has to have the page open already.
+pub fn store_signs(tab: BrowserTab, saved: Signs, is_heard: Bool = true) {
+  tab.store(:unsent, "studio", json.encode(saved), is_heard: is_heard)
 }
 
 pub fn board() -> Text { css(".stage canvas") }
@@ -73,6 +113,8 @@ pub fn Seat.message(self) -> Text { @tab.texts(css(".message")).join("") }
 
 // The directions that are penciled in on the note.
 pub fn Seat.laid(self) -> Text { @tab.texts(css(".note .run small")).join(" ") }
+
+pub fn Seat.shelved(self) -> List<Text> { @tab.texts(css(".shelf li")) }
 
 // The name of the run that's ringed on the note.
 pub fn Seat.in_hand(self) -> Text { @tab.name_of(css(".note [aria-current=true]")) }

@@ -1,17 +1,9 @@
-import json
-import test_tabs { becomes_true, css, open_tab, role, wait }
-import ../rules/design
+import test_tabs { becomes_true, css, role, wait }
 import ../rules/helpers { tube_of }
 import ../rules/signs { Signs }
-import ./seat { Seat, board }
+import ./seat { Seat, board, open_studio, saved_signs, store_signs }
 
 with test_tabs
-
-fn open_studio() -> Seat {
-  tab = open_tab("/?room=studio")
-  wait(100ms)
-  Seat { tab, grid: design.grid }
-}
 
 fn name(seat: Seat, title: Str, color: Str) {
   seat.tab.click("Switch it on")
@@ -26,8 +18,6 @@ fn draw_hook() -> Seat {
   seat.tab.click("Keep bending")
   seat
 }
-
-fn shelved(seat: Seat) -> List<Text> { seat.tab.texts(css(".shelf li")) }
 
 // Which of red, green and blue the first picture on the shelf has most of, across its middle.
 fn hue(seat: Seat) -> Str {
@@ -50,7 +40,7 @@ test "Start over shelves a sign with its title and color, in every tab" {
   seat.tab.reload()
   for it in [seat, open_before, open_studio()] {
     wait(100ms)
-    expect it.message() == empty_board and shelved(it) == ["Hook 3 runs"] and hue(it) == "green"
+    expect it.message() == empty_board and it.shelved() == ["Hook 3 runs"] and hue(it) == "green"
     expect it.tab.is_visible(role(:img, "Green"))
     expect not it.tab.is_visible("Start over puts your sign here.")
   }
@@ -61,30 +51,31 @@ test "the title and color stay for the next sign, and the shelf keeps its copy a
   seat.tab.click("Start over")
   seat.tab.click("Undo")
   expect seat.message() == "The flame is at row 4, column 3. That's 3 runs so far."
-  expect shelved(seat) == ["Hook 3 runs"]
+  expect seat.shelved() == ["Hook 3 runs"]
   seat.tab.click("Start over")
   seat.drag([(1, 1), (1, 2)])
   seat.tab.click("Start over")
-  expect shelved(seat) == ["Hook 1 run", "Hook 3 runs"] and seat.tab.count(role(:img, "Green")) == 2
+  expect seat.shelved() == ["Hook 1 run", "Hook 3 runs"]
+    and seat.tab.count(role(:img, "Green")) == 2
 }
 
 test "a tube that's taken back to nothing isn't shelved" {
   seat = open_studio()
   seat.drag([(1, 1), (2, 1)])
   for button in ["Take back", "Undo", "Redo"] { seat.tab.click(button) }
-  expect shelved(seat).is_empty()
+  expect seat.shelved().is_empty()
 }
 
 test "a sign that's shelved while the storage is full isn't lost, whether or not room comes back" {
   seat = draw_hook()
   seat.tab.set_storage_full(true)
   seat.tab.click("Start over")
-  expect shelved(seat) == ["Hook 3 runs"]
+  expect seat.shelved() == ["Hook 3 runs"]
   seat.tab.set_storage_full(false)
   if each(true, false) {
     seat.drag([(1, 1), (1, 2)])
     seat.tab.reload()
-    expect shelved(seat) == ["Hook 3 runs"]
+    expect seat.shelved() == ["Hook 3 runs"]
   } else {
     seat.tab.reload()
     expect seat.message() == "The flame is at row 4, column 3. That's 3 runs so far."
@@ -94,9 +85,9 @@ test "a sign that's shelved while the storage is full isn't lost, whether or not
 test "a tab that hasn't heard of the sign on the board shelves it, and doesn't save over it" {
   seat = draw_hook()
   cup = Design { tube: tube_of("10x10 1,1 D3 R2 U1"), title: "Cup" }
-  seat.tab.store(:unsent, "studio", json.encode(Signs(cup)), is_heard: false)
+  store_signs(seat.tab, Signs(cup), is_heard: false)
   if each(true, false) { seat.bend("D") } else { seat.tab.click("Start over") }
-  expect shelved(seat) == ["Cup 3 runs"]
+  expect seat.shelved() == ["Cup 3 runs"]
 }
 
 fn link(seat: Seat) -> Text {
@@ -126,7 +117,7 @@ test "choosing a sign swaps it with the one on the board, and Undo stops there" 
   wait(100ms)
   expect seat.message() == "The flame is at row 4, column 3. That's 3 runs so far."
   expect seat.tab.is_disabled("Undo") and seat.tab.is_disabled("Redo")
-  expect shelved(seat) == ["Cup 3 runs"] and hue(seat) == "blue"
+  expect seat.shelved() == ["Cup 3 runs"] and hue(seat) == "blue"
   seat.tab.click("Switch it on")
   expect link(seat) == hook_link
 }
@@ -136,7 +127,7 @@ test "choosing the sign that's already on the board keeps its copy, and still en
   for button in ["Start over", "Undo"] { seat.tab.click(button) }
   expect seat.tab.is_enabled("Undo")
   seat.tab.click(on_shelf("Hook"))
-  expect shelved(seat) == ["Hook 3 runs"]
+  expect seat.shelved() == ["Hook 3 runs"]
   expect seat.tab.is_disabled("Undo") and seat.tab.is_disabled("Redo")
 }
 
@@ -148,12 +139,8 @@ test "a sign can be chosen by keyboard and bent at once, and another tab follows
   seat.bend("D")
   for it in [seat, other] {
     expect it.message() == "The flame is at row 5, column 3. That's 4 runs so far."
-    expect shelved(it).is_empty()
+    expect it.shelved().is_empty()
   }
-}
-
-fn saved_signs(seat: Seat) -> Signs {
-  json.decode<Signs>(seat.tab.stored(:unsent, "studio") else "")
 }
 
 test "Undo doesn't cut back a sign that another tab chose, though only its color or title differs" {
@@ -170,10 +157,11 @@ test "Undo doesn't cut back a sign that another tab chose, though only its color
   other.tab.click(on_shelf("Untitled"))
   expect seat.tab.is_disabled("Undo")
   seat.tab.press_in(board(), "ctrl+z")
-  expect saved_signs(seat).board == pink.code() and saved_signs(seat).shelf == [changed.code()]
+  expect saved_signs(seat.tab).board == pink.code()
+    and saved_signs(seat.tab).shelf == [changed.code()]
   for it in [seat, other] {
     expect it.message() == "The flame is at row 2, column 6. That's 3 runs so far."
-    expect shelved(it) == ["{changed.shown_title()} 3 runs"]
+    expect it.shelved() == ["{changed.shown_title()} 3 runs"]
     it.tab.click("Switch it on")
     expect link(it).ends_with("={pink.code()}")
   }
@@ -195,17 +183,17 @@ test "whichever sign is chosen, in whichever tab, no tab can undo or redo past i
   for key in ["enter", "down", "down", "right", "right", "ctrl+z"] { seat.tab.press(key) }
   var signs = Signs(chosen)
   signs.put_up(drawn)
-  seat.tab.store(:unsent, "studio", json.encode(signs))
+  store_signs(seat.tab, signs)
   expect seat.tab.is_enabled("Undo") and seat.tab.is_enabled("Redo")
 
   each(seat, other).tab.click(on_shelf(chosen.shown_title()))
-  saved = saved_signs(seat)
+  saved = saved_signs(seat.tab)
   expect saved.board == chosen.code()
   for it in [seat, other] {
     expect it.tab.is_disabled("Undo") and it.tab.is_disabled("Redo")
     for key in ["ctrl+z", "ctrl+shift+z"] {
       it.tab.press_in(board(), key)
-      expect saved_signs(it) == saved
+      expect saved_signs(it.tab) == saved
     }
   }
 }
@@ -222,16 +210,16 @@ fn shelve_both() -> Seat {
 
 test "a sign is shelved only once, and is removed only if that's confirmed" {
   seat = shelve_both()
-  expect shelved(seat) == ["Hook 3 runs", "Cup 3 runs"]
+  expect seat.shelved() == ["Hook 3 runs", "Cup 3 runs"]
   seat.tab.click("Remove Cup")
   expect seat.tab.is_visible("Remove “Cup” from the shelf?")
   seat.tab.click("Keep it")
-  expect shelved(seat) == ["Hook 3 runs", "Cup 3 runs"]
+  expect seat.shelved() == ["Hook 3 runs", "Cup 3 runs"]
   seat.tab.click("Remove Cup")
   seat.tab.click("Remove")
-  expect shelved(seat) == ["Hook 3 runs"]
+  expect seat.shelved() == ["Hook 3 runs"]
   seat.tab.reload()
-  expect shelved(seat) == ["Hook 3 runs"]
+  expect seat.shelved() == ["Hook 3 runs"]
 }
 
 test "a sign can be removed by keyboard, and the question's keys don't reach the board" {
@@ -242,9 +230,9 @@ test "a sign can be removed by keyboard, and the question's keys don't reach the
 
   // An Enter too many only keeps it.
   for key in ["enter", "enter"] { seat.tab.press(key) }
-  expect shelved(seat) == ["Hook 3 runs", "Cup 3 runs"]
+  expect seat.shelved() == ["Hook 3 runs", "Cup 3 runs"]
   for key in ["enter", "tab", "enter"] { seat.tab.press(key) }
-  expect shelved(seat) == ["Cup 3 runs"] and seat.tab.is_focused(css(".shelf"))
+  expect seat.shelved() == ["Cup 3 runs"] and seat.tab.is_focused(css(".shelf"))
 }
 
 test "the sign that was asked about is the one removed, though another tab has changed the shelf" {
@@ -253,7 +241,7 @@ test "the sign that was asked about is the one removed, though another tab has c
   other.drag([(1, 1), (1, 2)])
   other.tab.click("Start over")
   seat.tab.click("Remove")
-  for it in [seat, other] { expect shelved(it) == ["Hook 1 run", "Hook 3 runs"] }
+  for it in [seat, other] { expect it.shelved() == ["Hook 1 run", "Hook 3 runs"] }
 }
 
 test "a long shelf leaves the board as it was, and its last sign can be reached" {
@@ -268,7 +256,7 @@ test "a long shelf leaves the board as it was, and its last sign can be reached"
     signs.put_up(Design { tube: shape, title: "{number}".pad_end(40, 'W') })
   }
 
-  seat.tab.store(:unsent, "studio", json.encode(signs))
+  store_signs(seat.tab, signs)
   expect seat.tab.bounding_box(board()) == board_box
   expect not seat.tab.overflows_horizontally(css("html, .desk"))
 
@@ -284,5 +272,5 @@ test "a long shelf leaves the board as it was, and its last sign can be reached"
   expect seat.tab.bounding_box(board()).y >= 0.0
   seat.tab.click("Start over")
   wait(1s)
-  expect json.decode<Signs>(seat.tab.stored(:unsent, "studio") else "").shelf.size == 61
+  expect saved_signs(seat.tab).shelf.size == 61
 }

@@ -1,10 +1,8 @@
 import test_tabs { BrowserTab, css, open_blank_tab, wait }
 import ../rules/catalog
-import ./seat { open_order }
+import ./seat { captions, open_order }
 
 with test_tabs
-
-fn captions(tab: BrowserTab) -> List<Text> { tab.texts(css(".order small"))[..3] }
 
 fn middle_red(tab: BrowserTab, id: Str) -> Int {
   thumbnail = css("a[href$={id}] canvas")

@@ -1,19 +1,11 @@
 import codec
-import json
 import random
 import test_tabs { becomes_true, css, open_tab, wait }
 import ../rules/helpers { tube_of }
 import ../rules/signs { Signs }
-import ./seat { Seat, board }
+import ./seat { Seat, board, open_studio, saved_signs, store_signs }
 
 with test_tabs
-
-fn open_studio() -> Seat {
-  tab = open_tab("/")
-  tab.click(css("a.own"))
-  wait(100ms)
-  Seat { tab, grid: design.grid }
-}
 
 test "a sign can be drawn, switched on and colored, and it outlasts a reload" {
   seat = open_studio()
@@ -35,7 +27,10 @@ test "a sign can be drawn, switched on and colored, and it outlasts a reload" {
 }
 
 test "Enter sets the start down, both on arriving and after starting over" {
-  seat = open_studio()
+  // This comes in by the street's card, which has the focus until then.
+  seat = Seat { tab: open_tab("/"), grid: design.grid }
+  seat.tab.click(css("a.own"))
+  wait(100ms)
   seat.tab.press("enter")
   seat.bend("RRD")
   expect seat.message() == "The flame is at row 3, column 4. A sign needs 3 runs or more."
@@ -71,7 +66,7 @@ test "a sign that needs no pin says so, and one whose title is only spaces is Un
   expect becomes_true(5s, () => seat.message() == "It has just one answer, with no bends pinned.")
   seat.tab.type(css("input[maxlength]"), "   ")
   for button in ["Keep bending", "Start over"] { seat.tab.click(button) }
-  expect seat.tab.texts(css(".shelf li")) == ["Untitled 3 runs"]
+  expect seat.shelved() == ["Untitled 3 runs"]
 }
 
 test "a sign that's started over is still on the shelf after a reload" {
@@ -79,7 +74,7 @@ test "a sign that's started over is still on the shelf after a reload" {
   seat.drag([(1, 1), (4, 1), (4, 3), (2, 3)])
   seat.tab.click("Start over")
   seat.tab.reload()
-  expect seat.tab.texts(css(".shelf li")) == ["Untitled 3 runs"]
+  expect seat.shelved() == ["Untitled 3 runs"]
 }
 
 // Each sign gets a title of its own, and stairs of 3 runs or more.
@@ -106,7 +101,7 @@ test "no sign that's cleared from the board is lost, whatever is done afterward"
     seat.tab.click(if is_redone { "Redo" } else { "Start over" })
     cleared.insert(0, "Sign {number} {runs} runs")
     if rng.below(2) == 0 { seat.tab.reload() } else { seat = open_studio() }
-    expect cleared.all(sign => seat.tab.texts(css(".shelf li")).has(sign))
+    expect cleared.all(sign => seat.shelved().has(sign))
   }
 }
 
@@ -117,17 +112,8 @@ test "a draft that can't be read is set aside, and not erased" {
   tab.store(:unsent, "studio", "\{\"board\":\"{code}\",\"shelf\":[\"{hook}\"]}")
   tab.visit("/?room=studio")
   tab.press("right")
-  expect json.decode<Signs>(tab.stored(:unsent, "studio") else "").shelf == [code, hook]
+  expect saved_signs(tab).shelf == [code, hook]
   expect tab.texts(css(".shelf li")) == ["Untitled 1 run"]
-}
-
-test "an old draft that can't be read is left where it is" {
-  saved = "\"{codec.base64_url("10x10 2,3 R3 D2 L1|teal|".bytes)}\""
-  tab = open_tab("/")
-  tab.store(:local, "draft", saved)
-  tab.visit("/?room=studio")
-  tab.press("right")
-  expect tab.stored(:local, "draft") == saved
 }
 
 test "a key in a studio that was left open doesn't erase what another tab has drawn" {
@@ -166,7 +152,7 @@ test "a studio that was frozen catches up when it's shown again" {
   seat = open_studio()
   seat.tab.hide()
   sign = Design { tube: tube_of("10x10 2,2 R4 D3 L2") }
-  seat.tab.store(:unsent, "studio", json.encode(Signs(sign)), is_heard: false)
+  store_signs(seat.tab, Signs(sign), is_heard: false)
   seat.tab.show()
   seat.bend("D")
   expect seat.message() == "The flame is at row 7, column 5. That's 4 runs so far."

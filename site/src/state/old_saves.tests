@@ -1,7 +1,9 @@
 // What the page saved in :local, before it kept its saves where they outlast a crash.
-import test_tabs { BrowserTab, css, open_blank_tab, wait }
-import ../rules/design
-import ../views/seat { Seat }
+import codec
+import test_tabs { BrowserTab, open_blank_tab, wait }
+import ../rules/design { Design }
+import ../rules/helpers { tube_of }
+import ../views/seat { captions, open_studio, saved_signs, visit_order, visit_studio }
 
 with test_tabs
 
@@ -35,28 +37,22 @@ fn come_back() -> BrowserTab {
   tab
 }
 
-fn captions(tab: BrowserTab) -> List<Text> {
+fn street(tab: BrowserTab) -> BrowserTab {
   tab.visit("/")
   wait(1s)
-  tab.texts(css(".order small"))[..3]
-}
-
-fn studio(tab: BrowserTab) -> Seat {
-  tab.visit("/?room=studio")
-  wait(1s)
-  Seat { tab, grid: design.grid }
+  tab
 }
 
 test "old saves carry over, and don't come back over newer work" {
   tab = come_back()
-  expect captions(tab) == ["The Snail, with 2 hints", "5 of 17 runs laid", "11 runs"]
-  expect studio(tab).message() == "The flame is at row 4, column 3. That's 3 runs so far."
+  expect captions(street(tab)) == ["The Snail, with 2 hints", "5 of 17 runs laid", "11 runs"]
+  expect visit_studio(tab).message() == "The flame is at row 4, column 3. That's 3 runs so far."
   tab.press("down")
   tab.click("Turn sound on")
   tab.visit("/?order=books")
   tab.click("Take back")
-  expect captions(tab) == ["The Snail, with 2 hints", "4 of 17 runs laid", "11 runs"]
-  expect studio(tab).message() == "The flame is at row 5, column 3. That's 4 runs so far."
+  expect captions(street(tab)) == ["The Snail, with 2 hints", "4 of 17 runs laid", "11 runs"]
+  expect visit_studio(tab).message() == "The flame is at row 5, column 3. That's 4 runs so far."
   expect tab.is_visible("Turn sound off")
 }
 
@@ -67,20 +63,20 @@ test "an old save doesn't come back on a board that has been cleared" {
     tab.click("Start over")
   }
 
-  expect captions(tab)[1] == "17 runs"
-  expect studio(tab).message() == "Pick a cell to start from, or press Enter for row 2, column 2."
+  expect captions(street(tab))[1] == "17 runs"
+  expect visit_studio(tab).message()
+    == "Pick a cell to start from, or press Enter for row 2, column 2."
 }
 
 test "an old save's hints still count, and its score stands until it's beaten" {
-  seat = Seat { tab: come_back(), grid: design.grid }
-  seat.tab.visit("/?order=bistro")
+  seat = visit_order(come_back(), "bistro")
   expect seat.tab.is_visible("8 runs of one glass tube, bent with 2 hints.")
   for (hints, best) in [(3, "2 hints"), (1, "1 hint")] {
     seat.tab.visit("/?order=bistro")
     seat.bend_again()
     for _ in 0..hints { seat.tab.press("h") }
     seat.bend("DRULDRUL"[hints..])
-    expect captions(seat.tab)[0] == "The Snail, with {best}"
+    expect captions(street(seat.tab))[0] == "The Snail, with {best}"
   }
 }
 
@@ -88,11 +84,30 @@ test "a tab that still runs the old page can add a lit sign, but can't change ne
   tab = open_blank_tab()
   tab.visit("/?order=bistro")
   tab.press("down")
-  studio(tab).tab.press("right")
+  visit_studio(tab).tab.press("right")
   tab.store(:local, "progress", old_progress)
   tab.store(:local, "draft", old_draft)
-  expect captions(tab) == ["The Snail, with 2 hints", "5 of 17 runs laid", "11 runs"]
-  expect studio(tab).message() == "Pick a cell to start from, or press Enter for row 2, column 3."
-  tab.visit("/?order=bistro")
-  expect Seat { tab, grid: design.grid }.laid() == "↓"
+  expect captions(street(tab)) == ["The Snail, with 2 hints", "5 of 17 runs laid", "11 runs"]
+  expect visit_studio(tab).message()
+    == "Pick a cell to start from, or press Enter for row 2, column 3."
+  expect visit_order(tab, "bistro").laid() == "↓"
+}
+
+test "an old draft carries over with its color and title, and two tabs then share it" {
+  sign = Design { tube: tube_of("10x10 2,3 R1 B R2 D2 F D1"), glow: :green, title: "Two sparks" }
+  tab = open_blank_tab()
+  tab.store(:local, "draft", "\"{sign.code()}\"")
+  (first, second) = (visit_studio(tab), open_studio())
+  expect saved_signs(tab).board == sign.code()
+  second.bend("D")
+  expect first.message() == "The flame is at row 8, column 6. That's 6 runs so far."
+}
+
+test "an old draft that can't be read is left where it is" {
+  saved = "\"{codec.base64_url("10x10 2,3 R3 D2 L1|teal|".bytes)}\""
+  tab = open_blank_tab()
+  tab.store(:local, "draft", saved)
+  tab.visit("/?room=studio")
+  tab.press("right")
+  expect tab.stored(:local, "draft") == saved
 }
