@@ -8,21 +8,40 @@ import os
 import shutil
 import signal
 import subprocess
+import sys
 import tempfile
 import threading
 import time
 import unittest
 
+KEYS = {"L": "ArrowLeft", "R": "ArrowRight", "U": "ArrowUp", "D": "ArrowDown", "B": "d", "F": "d", "*": "Enter"}
+
 
 class Host(http.server.SimpleHTTPRequestHandler):
+    def __init__(self, *args):
+        super().__init__(*args, directory=os.environ["SITE"])
+
     def log_message(self, *args):
         pass
 
 
-server = http.server.ThreadingHTTPServer(
-    ("127.0.0.1", 0), functools.partial(Host, directory=os.environ["SITE"])
-)
-threading.Thread(target=server.serve_forever, daemon=True).start()
+@functools.cache
+def serve(host):
+    """Runs a server until the script ends, and returns its address."""
+    server = http.server.ThreadingHTTPServer(("127.0.0.1", 0), host)
+    threading.Thread(target=server.serve_forever, daemon=True).start()
+    return f"http://127.0.0.1:{server.server_port}"
+
+
+def command(profile):
+    """The command that starts Chromium, with its profile in this folder."""
+    chromium = os.environ.get("CHROME_PATH") or os.environ.get("CHROME") or shutil.which("chromium")
+    if not chromium:
+        sys.exit("This needs Chromium, on PATH or in CHROME_PATH.")
+
+    # Chromium keeps its sandbox, unless the page tests run without one too.
+    flags = ["--no-sandbox"] if os.environ.get("STET_NO_BROWSER_SANDBOX") else []
+    return [chromium, *flags, "--headless", "--disable-background-networking", f"--user-data-dir={profile}"]
 
 
 def code_of(design):
@@ -39,17 +58,10 @@ class InChromium(unittest.TestCase):
         self.start()
 
     def start(self):
-        chromium = os.environ.get("CHROME_PATH") or os.environ.get("CHROME") or shutil.which("chromium")
-        self.assertTrue(chromium, "This needs Chromium, on PATH or in CHROME_PATH.")
-
-        # Chromium keeps its sandbox, unless the page tests run without one too.
-        flags = ["--no-sandbox"] if os.environ.get("STET_NO_BROWSER_SANDBOX") else []
-        flags += ["--headless", "--disable-background-networking", f"--user-data-dir={self.profile.name}"]
-
         # It reads commands from descriptor 3, and answers on 4.
         launch = 'exec "$@" --remote-debugging-pipe 3<&0 4>&1 >/dev/null 2>&1'
         self.browser = subprocess.Popen(
-            ["sh", "-c", launch, "sh", chromium, *flags],
+            ["sh", "-c", launch, "sh", *command(self.profile.name)],
             stdin=subprocess.PIPE,
             stdout=subprocess.PIPE,
             start_new_session=True,
@@ -65,12 +77,12 @@ class InChromium(unittest.TestCase):
         self.browser.communicate()
 
     def send(self, method, **params):
-        command = {"id": next(self.ids), "method": method, "params": params, **self.tab}
-        self.browser.stdin.write(json.dumps(command).encode() + b"\0")
+        message = {"id": next(self.ids), "method": method, "params": params, **self.tab}
+        self.browser.stdin.write(json.dumps(message).encode() + b"\0")
         self.browser.stdin.flush()
         while True:
             reply = json.loads(b"".join(iter(lambda: self.browser.stdout.read(1) or b"\0", b"\0")))
-            if reply.get("id") == command["id"]:
+            if reply.get("id") == message["id"]:
                 self.assertNotIn("error", reply)
                 return reply["result"]
 
@@ -88,5 +100,18 @@ class InChromium(unittest.TestCase):
         return self.wait_for(f"document.querySelector({selector!r})?.textContent")
 
     def visit(self, query):
-        self.send("Page.navigate", url=f"http://127.0.0.1:{server.server_port}/{query}")
+        self.send("Page.navigate", url=f"{serve(Host)}/{query}")
         self.text("h1")
+
+    def press(self, letters):
+        """Presses the key for each letter of a route, with * for Enter. A small letter is its own key."""
+        self.wait_for("window.board?.focus() ?? document.activeElement.id == 'board'")
+        for letter in letters:
+            for kind in ["keyDown", "keyUp"]:
+                self.send("Input.dispatchKeyEvent", type=kind, key=KEYS.get(letter, letter))
+
+    def click(self, name):
+        named = f"button => [button.ariaLabel, button.textContent].includes({name!r})"
+        button = f"[...document.querySelectorAll('button')].find({named})"
+        self.wait_for(f"!!{button}")
+        self.evaluate(f"{button}.click()")

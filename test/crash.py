@@ -6,7 +6,6 @@ import unittest
 
 from chromium import InChromium, code_of
 
-KEYS = {"L": "ArrowLeft", "R": "ArrowRight", "U": "ArrowUp", "D": "ArrowDown", "B": "d", "F": "d", "*": "Enter"}
 FIRST_ORDERS = {"bistro": "DRULDRUL", "books": "RDLULURDRURDRDRDL", "locksmith": "DLURDRDBLFU"}
 
 # What the page saved before it kept its saves in :unsent, with one run of the Snail laid by a hint.
@@ -18,13 +17,6 @@ OLD_SAVES = {
 
 
 class Tests(InChromium):
-    def press(self, letters):
-        """Presses the key for each letter of a route, with * for Enter. A small letter is its own key."""
-        self.wait_for("window.board?.focus() ?? document.activeElement.id == 'board'")
-        for letter in letters:
-            for kind in ["keyDown", "keyUp"]:
-                self.send("Input.dispatchKeyEvent", type=kind, key=KEYS.get(letter, letter))
-
     def shows(self, selector, *texts):
         """Waits until the first elements that match have these texts."""
         found = f"[...document.querySelectorAll({selector!r})].map(element => element.textContent)"
@@ -32,12 +24,6 @@ class Tests(InChromium):
         while self.evaluate(found)[: len(texts)] != list(texts) and time.monotonic() < deadline:
             time.sleep(0.05)
         self.assertEqual(self.evaluate(found)[: len(texts)], list(texts))
-
-    def click(self, name):
-        named = f"button => [button.ariaLabel, button.textContent].includes({name!r})"
-        button = f"[...document.querySelectorAll('button')].find({named})"
-        self.wait_for(f"!!{button}")
-        self.evaluate(f"{button}.click()")
 
     def crash(self):
         time.sleep(2)

@@ -5,19 +5,20 @@ import unittest
 
 from chromium import InChromium, code_of
 
+# The keys that draw "10x10 2,3 R3 D2 L1" in the studio.
+HOOK = "RDD*RRRDDL"
 DESK_SCROLLS = "(desk => desk.scrollHeight > desk.clientHeight)(document.querySelector('.desk'))"
 
 
 class Tests(InChromium):
-    def open_studio(self, design):
-        self.visit("")
-        self.evaluate(f"localStorage.draft = JSON.stringify({code_of(design)!r})")
+    def draw(self, keys):
         self.visit("?room=studio")
+        self.press(keys)
 
     def compose_past_the_limit(self):
         """A browser ignores `maxlength` until a word that's being composed is finished."""
-        self.open_studio("10x10 2,3 R3 D2 L1|pink|")
-        self.evaluate("document.querySelector('button.primary').click()")
+        self.draw(HOOK)
+        self.click("Switch it on")
         self.wait_for("!!document.querySelector('#link')")
         self.evaluate("document.querySelector('input[maxlength]').focus()")
         self.send("Input.insertText", text="x" * 39)
@@ -38,7 +39,7 @@ class Tests(InChromium):
     def lose_a_release(self, has_moved, row):
         """That happens when a context menu opens while the button is down."""
         mouse = functools.partial(self.send, "Input.dispatchMouseEvent")
-        self.open_studio("10x10 0,5 R5|pink|")
+        self.draw("LDDDD*RRRRR")
         box = self.evaluate("board.getBoundingClientRect().toJSON()")
         x, y = box["x"] + box["width"] / 2 + 8, box["y"] + box["height"] / 2 + 8
         mouse(type="mousePressed", x=x, y=y, button="left", buttons=1)
@@ -58,15 +59,15 @@ class Tests(InChromium):
     def test_the_shelf_brings_no_scroll_bar_that_narrows_the_board(self):
         """Page tests have only a phone's scroll bars, which take no room."""
         self.send("Emulation.setDeviceMetricsOverride", width=390, height=760, deviceScaleFactor=1, mobile=False)
-        self.open_studio("10x10 2,3 R3 D2 L1|pink|")
-        self.evaluate("document.querySelector('[aria-label=\"Start over\"]').click()")
+        self.draw(HOOK)
+        self.click("Start over")
         self.wait_for(f"!!document.querySelector('.shelf li') && {DESK_SCROLLS}")
         self.assertEqual(self.evaluate("board.clientWidth"), 390)
 
     def test_a_nudge_brings_no_scroll_bar_that_narrows_the_board(self):
         self.send("Emulation.setDeviceMetricsOverride", width=390, height=760, deviceScaleFactor=1, mobile=False)
         self.visit("?order=motel")
-        self.evaluate("[...document.querySelectorAll('button')].find(it => it.textContent == 'Nudge').click()")
+        self.click("Nudge")
         self.wait_for(f"!!document.querySelector('.nudge') && {DESK_SCROLLS}")
         self.assertEqual(self.evaluate("[board.clientWidth, board.clientHeight]"), [390, 380])
 

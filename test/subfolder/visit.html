@@ -6,7 +6,9 @@
   const home = location.origin + location.hash.slice(1)
   const frame = document.querySelector("iframe")
 
-  // This is the code of "10x10 2,3 R1 B R2 D2 F D1|pink|Two sparks".
+  // The keys draw "10x10 2,3 R1 B R2 D2 F D1", and this is its code, in pink and titled "Two sparks".
+  const [right, down] = ["ArrowRight", "ArrowDown"]
+  const keys = [right, down, down, "Enter", right, "d", right, right, down, down, "d", down]
   const code = "MTB4MTAgMiwzIFIxIEIgUjIgRDIgRiBEMXxwaW5rfFR3byBzcGFya3M"
 
   async function find(selector, words = "") {
@@ -24,7 +26,6 @@
   }
 
   async function visit() {
-    localStorage.setItem("draft", JSON.stringify(code))
     frame.src = home
     ;(await find("a.order", "Nine Lives Books")).click()
     await find("h1", "Nine Lives Books")
@@ -32,7 +33,11 @@
 
     ;(await find("a[aria-label='All orders']")).click()
     ;(await find("a.order", "Bend your own")).click()
-    ;(await find("button", "Switch it on")).click()
+    const board = await find("#board")
+    for (const key of keys) board.dispatchEvent(new KeyboardEvent("keydown", { key, bubbles: true }))
+    ;(await find("button:enabled", "Switch it on")).click()
+    ;(await find("input[maxlength]")).focus()
+    frame.contentDocument.execCommand("insertText", false, "Two sparks")
     const link = (await find("#link")).value
     expectAddress(link, `?gift=${code}`)
 
