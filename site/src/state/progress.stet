@@ -7,6 +7,7 @@ import ../rules/order { Order }
 import ../rules/space { Run }
 import ../rules/work { Work }
 import ./crash
+import ./frozen
 
 // `fewest_hints` is none until the sign has been lit. It stays if the sign is bent again.
 data Record {
@@ -36,6 +37,7 @@ fn Records.over(take self, older: Records) -> Records {
 }
 
 live saved = storage.slot("progress", Records {}, area: :unsent)
+live catching_up = frozen.catch_up(@saved)
 
 // Where the page used to save. It's only read.
 live earlier = storage.slot("progress", Records {})
@@ -46,14 +48,6 @@ task carry_over {
 
   older = @earlier.value
   if @current != @saved.value { @saved.change(records => records = records.over(older)) }
-}
-
-// A tab that's frozen, or in the back/forward cache, doesn't hear what other tabs save.
-task catch_up {
-  loop {
-    await Window.wait_for(["visibilitychange"])
-    @saved.read_again()
-  }
 }
 
 fn record(order: Order) -> Record { @current.orders.get(order.id) else Record {} }

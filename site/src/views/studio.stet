@@ -7,7 +7,7 @@ import ../input/words
 import ../paint/scene { Board }
 import ../rules/design { Design }
 import ../rules/order { Glow }
-import ../state/draft
+import ../state/own_signs
 import ../state/sounds
 import ./gift { Share }
 import ./room { BarButton, Room }
@@ -16,25 +16,25 @@ import ./stage { Stage }
 import ./tools { LayerTool, Tool }
 
 pub view Studio() {
-  var sketch = Sketch(draft.sign.tube)
+  var sketch = Sketch(own_signs.draft.tube)
   var is_lit = false
   var keys = shortcuts.Listener()
   live usable = if @sketch.tube.runs.is_empty() { commands.bending } else { commands.designing }
 
   // A new sketch has no history, so Undo can't erase another tab's work, or cut back a chosen sign.
   fn start_afresh() {
-    @sketch = Sketch(draft.sign.tube)
+    @sketch = Sketch(own_signs.draft.tube)
     @is_lit = false
   }
 
   task follow_other_tabs {
-    restart on draft.sign.tube
+    restart on own_signs.draft.tube
 
-    if draft.sign.tube != @sketch.tube { start_afresh() }
+    if own_signs.draft.tube != @sketch.tube { start_afresh() }
   }
 
   task follow_choices {
-    restart on draft.choices
+    restart on own_signs.choices
 
     start_afresh()
   }
@@ -42,15 +42,19 @@ pub view Studio() {
   fn run(action: Action) {
     if @is_lit { return }
     has_started_over = @sketch.apply(action)
-    sign = Design { ..draft.sign, tube: @sketch.tube }
-    if has_started_over { draft.put_up(sign) } else if sign != draft.sign { draft.save(sign) }
+    sign = Design { ..own_signs.draft, tube: @sketch.tube }
+    if has_started_over {
+      own_signs.put_up(sign)
+    } else if sign != own_signs.draft {
+      own_signs.revise(sign)
+    }
 
     // Enter sets the start down only while the board has the focus.
     if @sketch.is_placing { Window.focus("board") }
   }
 
   fn choose(sign: Design) {
-    draft.choose(sign)
+    own_signs.choose(sign)
     Window.focus("board")
   }
 
@@ -76,7 +80,7 @@ pub view Studio() {
       <Stage
         scene={
           if @is_lit {
-            :sign(@sketch.tube, [draft.sign.glow])
+            :sign(@sketch.tube, [own_signs.draft.glow])
           } else {
             :board(Board.of_sketch(@sketch))
           }
@@ -87,14 +91,18 @@ pub view Studio() {
     }
     if @is_lit {
       <Finishing/>
-      <Share sign={draft.sign}/>
+      <Share sign={own_signs.draft}/>
       <button class="ghost" on.click={@is_lit = false}>"Keep bending"</button>
     } else {
       <Tools sketch={@sketch} on.run={run(value)}/>
       <p class="message" class.remark={@sketch.remark is not none} role="status">
         {@sketch.remark else words.sketch_status(@sketch)}
       </p>
-      <button class="primary" disabled={not draft.sign.has_fair_length()} on.click={switch_on()}>
+      <button
+        class="primary"
+        disabled={not own_signs.draft.has_fair_length()}
+        on.click={switch_on()}
+      >
         "Switch it on"
       </button>
       <p class="advice">
@@ -151,8 +159,8 @@ view Finishing() {
       maxlength={design.longest_title}
       placeholder="Untitled"
       autocomplete="off"
-      value={draft.sign.title}
-      on.input={draft.save(Design { ..draft.sign, title: value })}
+      value={own_signs.draft.title}
+      on.input={own_signs.revise(Design { ..own_signs.draft, title: value })}
     />
   </label>
   <div class="swatches" role="group" aria-label="Color">
@@ -160,9 +168,9 @@ view Finishing() {
       <button
         class="plain swatch"
         aria-label={choice.label}
-        aria-pressed={draft.sign.glow == choice}
+        aria-pressed={own_signs.draft.glow == choice}
         style.color="rgb({choice.rgb.0} {choice.rgb.1} {choice.rgb.2})"
-        on.click={draft.save(Design { ..draft.sign, glow: choice })}
+        on.click={own_signs.revise(Design { ..own_signs.draft, glow: choice })}
       ></button>
     }
   </div>

@@ -1,6 +1,5 @@
 // The screen where an order is solved.
 import icons
-import widgets/dialog
 import widgets/shortcuts
 import ../input/commands { Action }
 import ../input/reasons
@@ -13,6 +12,7 @@ import ../rules/order { Order }
 import ../state/progress
 import ../state/sounds
 import ./note { Note }
+import ./question
 import ./room { BarButton, Room }
 import ./stage { Stage }
 import ./tools { Tools }
@@ -67,14 +67,7 @@ pub view Workbench(order: Order) {
   action ask_to_bend_again() {
     skip if running
 
-    is_sure = await dialog.confirm(
-      "Clear this sign?",
-      detail: "This can't be undone.",
-      accept: "Clear it",
-      decline: "Keep it",
-      is_destructive: true,
-    )
-    if not is_sure { return }
+    if not await question.is_sure("Clear this sign?", "Clear it") { return }
     @session.bend_again()
     progress.save(order.id, @session.work())
   }
