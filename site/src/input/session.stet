@@ -63,6 +63,15 @@ pub fn Session.follow(edit self, work: Work) {
 
 pub fn Session.pulled_to(self) -> Point? { (try @job.grip()).pulled_to(try @drag?.pointer) }
 
+// Whether the action that was just applied leaves Enter with a run to set down, or a cell to mark.
+pub fn Session.awaits_enter(self, action: Action) -> Bool {
+  if @pencil is none {
+    action is :pick(_) or (@job.hand is :placing(_, _) and action != :nudge)
+  } else {
+    action is :pencil | :go(_) | :sweep(_)
+  }
+}
+
 pub fn Session.apply(edit self, action: Action) {
   // No key, button or touch that arrives here can change a sign that's lit.
   claim if (old @job).bench.is_lit() { @work() == (old self).work() }

@@ -8,9 +8,13 @@ import ./dragging { Bendable }
 import ./grip { Grip }
 import ./words
 
-// `is_cleared` holds from a Start over until the next run, so that Redo can tell when it repeats
-// one.
-pub data Version { tube: Tube, is_cleared: Bool }
+// What an action did to the sign on the board. One that's started over, by Start over or by a Redo
+// of that, belongs on the shelf. Any other action goes on with the same sign, even if it takes back
+// the last run.
+pub type Outcome = same_sign | started_over
+
+// What Undo goes back to, and the outcome of the step that led there, which a Redo has again.
+pub data Version { tube: Tube, outcome: Outcome }
 
 pub type Sketch {
   pub readonly tube: Tube,
@@ -19,7 +23,7 @@ pub type Sketch {
   pub readonly is_placing: Bool,
   pub readonly remark: Text? = none,
   pub readonly history: History<Version> = History(),
-  is_cleared: Bool = false,
+  outcome: Outcome = :same_sign,
   is_dragging: Bool = false,
 }
   claim @history.max_steps > 0
@@ -30,9 +34,8 @@ pub fn Sketch.grip(self) -> Grip? {
   if @is_placing { none } else { @tube.grip() }
 }
 
-// Returns true if that was a Start over, or a Redo of one.
-pub fn Sketch.apply(edit self, action: Action) -> ignorable Bool {
-  before = Version { tube: @tube, is_cleared: @is_cleared }
+pub fn Sketch.apply(edit self, action: Action) -> ignorable Outcome {
+  before = Version { tube: @tube, outcome: @outcome }
   was_dragging = replace(edit @is_dragging, false)
   if action is not (:drag(_) | :release(_)) { @remark = none }
   match action {
@@ -43,24 +46,24 @@ pub fn Sketch.apply(edit self, action: Action) -> ignorable Bool {
       var version = copy before
       if action == :undo { @history.undo(edit version) } else { @history.redo(edit version) }
       @tube = version.tube
-      @is_cleared = version.is_cleared
+      @outcome = version.outcome
     }
     :mirror => @mirror()
     :start_over => @start_at(@tube.start, is_placing: true)
     :set_down => @is_placing = false
     :press(pointer) => @press(pointer)
     :drag(pointer) => if was_dragging { @drag(pointer) }
-    :release(_) | :next_end | :hint | :nudge | :pencil | :sweep(_) | :pick(_) => return false
+    :release(_) | :next_end | :hint | :nudge | :pencil | :sweep(_) | :pick(_) => return :same_sign
   }
 
   if not @tube.runs.is_empty() { @is_placing = false }
-  if @tube.runs == before.tube.runs { return false }
+  if @tube.runs == before.tube.runs { return :same_sign }
   if action is not (:undo | :redo) {
     @history.record(before)
-    @is_cleared = action == :start_over
+    @outcome = if action == :start_over { :started_over } else { :same_sign }
   }
 
-  @is_cleared and action != :undo
+  if action == :undo { :same_sign } else { @outcome }
 }
 
 fn Sketch.start_at(edit self, start: Spot, is_placing: Bool) {

@@ -33,27 +33,27 @@ test "undo brings back a tube that was cleared, ready to go on with" {
 
 test "only a Start over, or a Redo of one, is reported as starting over" {
   var sketch = sketch_after([:set_down])
-  steps: List<(Action, Bool)> = [
-    (:go(:down), false),
-    (:take_back, false),
-    (:undo, false),
-    (:redo, false),
-    (:undo, false),
-    (:start_over, true),
-    (:redo, false),
-    (:go(:right), false),
-    (:undo, false),
-    (:redo, true),
-    (:set_down, false),
-    (:go(:down), false),
-    (:undo, false),
-    (:redo, false),
-    (:go(:right), false),
-    (:mirror, false),
-    (:undo, false),
-    (:redo, false),
+  steps: List<(Action, Outcome)> = [
+    (:go(:down), :same_sign),
+    (:take_back, :same_sign),
+    (:undo, :same_sign),
+    (:redo, :same_sign),
+    (:undo, :same_sign),
+    (:start_over, :started_over),
+    (:redo, :same_sign),
+    (:go(:right), :same_sign),
+    (:undo, :same_sign),
+    (:redo, :started_over),
+    (:set_down, :same_sign),
+    (:go(:down), :same_sign),
+    (:undo, :same_sign),
+    (:redo, :same_sign),
+    (:go(:right), :same_sign),
+    (:mirror, :same_sign),
+    (:undo, :same_sign),
+    (:redo, :same_sign),
   ]
-  for (action, starts_over) in steps { expect sketch.apply(action) == starts_over }
+  for (action, outcome) in steps { expect sketch.apply(action) == outcome }
 }
 
 test "no string of actions panics, or leaves a tube waiting for its start" (actions: List<Action>) {

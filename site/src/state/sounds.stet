@@ -2,6 +2,7 @@
 import browser
 import storage
 import ../paint/strands { warm_up_seconds }
+import ../rules/bench { Bench }
 
 // Where the page used to save. It's only read, and only counts until there's a newer choice.
 live earlier = storage.slot("is_muted", false)
@@ -32,7 +33,7 @@ fn play(output: AudioContext, tone: OscillatorNode, seconds: F64) -> AudioParam 
 // A longer run rings lower, by the steps of a pentatonic scale.
 const pitches = [1568.0, 1319.0, 1175.0, 1047.0, 880.0, 784.0, 659.0, 587.0]
 
-pub fn clink(length: Int) {
+fn clink(length: Int) {
   output = context() else return
   pitch = pitches[length.clamp(1, pitches.size) - 1]
   volume = play(output, OscillatorNode(output, frequency: pitch), 0.35)
@@ -52,4 +53,10 @@ pub fn buzz() {
   }
 
   volume.set_target_at_time(0, now + warm_up_seconds, 0.4)
+}
+
+// A run clinks as it's laid, and a sign buzzes as it lights.
+pub fn play_move(before: Bench, after: Bench) {
+  if after.laid().first_where(run => not before.runs.has(run)) is some(run) { clink(run.length()) }
+  if after.is_lit() { buzz() }
 }

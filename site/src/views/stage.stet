@@ -43,6 +43,9 @@ pub view Stage(scene: Scene, label: Str, on.run: Action) {
   />
 }
 
+// Enter sets a start down, or marks a cell, only while the board has the focus.
+pub fn focus() { Window.focus("board") }
+
 fn is_hovering(event: PointerEvent) -> Bool {
   not event.touch and browser.event_of(event.handle)?.as<MouseEvent>()?.buttons == 0
 }

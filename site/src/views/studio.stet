@@ -8,6 +8,7 @@ import ../paint/scene { Board }
 import ../rules/design { Design }
 import ../rules/order { Glow }
 import ../state/own_signs
+import ../state/sitting
 import ../state/sounds
 import ./gift { Share }
 import ./room { BarButton, Room }
@@ -16,50 +17,25 @@ import ./stage { Stage }
 import ./tools { LayerTool, Tool }
 
 pub view Studio() {
-  var sketch = Sketch(own_signs.draft.tube)
-  var is_lit = false
+  live designing = sitting.designing()
+  live sketch = @designing.sketch
+  live is_lit = @designing.is_lit
   var keys = shortcuts.Listener()
   live usable = if @sketch.tube.runs.is_empty() { commands.bending } else { commands.designing }
 
-  // A new sketch has no history, so Undo can't erase another tab's work, or cut back a chosen sign.
-  fn start_afresh() {
-    @sketch = Sketch(own_signs.draft.tube)
-    @is_lit = false
-  }
-
-  task follow_other_tabs {
-    restart on own_signs.draft.tube
-
-    if own_signs.draft.tube != @sketch.tube { start_afresh() }
-  }
-
-  task follow_choices {
-    restart on own_signs.choices
-
-    start_afresh()
-  }
-
   fn run(action: Action) {
     if @is_lit { return }
-    has_started_over = @sketch.apply(action)
-    sign = Design { ..own_signs.draft, tube: @sketch.tube }
-    if has_started_over {
-      own_signs.put_up(sign)
-    } else if sign != own_signs.draft {
-      own_signs.revise(sign)
-    }
-
-    // Enter sets the start down only while the board has the focus.
-    if @sketch.is_placing { Window.focus("board") }
+    @designing.apply(action)
+    if @sketch.is_placing { stage.focus() }
   }
 
   fn choose(sign: Design) {
     own_signs.choose(sign)
-    Window.focus("board")
+    stage.focus()
   }
 
   fn switch_on() {
-    @is_lit = true
+    @designing.switch_on()
     sounds.buzz()
   }
 
@@ -92,7 +68,7 @@ pub view Studio() {
     if @is_lit {
       <Finishing/>
       <Share sign={own_signs.draft}/>
-      <button class="ghost" on.click={@is_lit = false}>"Keep bending"</button>
+      <button class="ghost" on.click={@designing.switch_off()}>"Keep bending"</button>
     } else {
       <Tools sketch={@sketch} on.run={run(value)}/>
       <p class="message" class.remark={@sketch.remark is not none} role="status">

@@ -3,13 +3,11 @@ import icons
 import widgets/shortcuts
 import ../input/commands { Action }
 import ../input/reasons
-import ../input/session { Session }
 import ../input/words
 import ../paint/scene { Board }
-import ../rules/bench { Bench }
 import ../rules/catalog
 import ../rules/order { Order }
-import ../state/progress
+import ../state/sitting
 import ../state/sounds
 import ./note { Note }
 import ./question
@@ -18,10 +16,11 @@ import ./stage { Stage }
 import ./tools { Tools }
 
 pub view Workbench(order: Order) {
-  var session = Session.resume(progress.work(order), order.answer)
+  live solving = sitting.solving(order)
+  live session = @solving.session
   var keys = shortcuts.Listener()
   live job = @session.job
-  live is_lit = @job.bench.is_lit()
+  live is_lit = @solving.is_lit
   live nudged = if @session.nudge is some(:reason(:place(found))) {
     some(found.index)
   } else {
@@ -34,11 +33,11 @@ pub view Workbench(order: Order) {
     words.status(@job)
   }
 
-  task follow_other_tabs {
-    restart on progress.work(order)
+  // If another tab has bent the sign again, a yes would be about a sign that's gone.
+  task withdraw_question {
+    run while not @is_lit
 
-    @session.follow(progress.work(order))
-    if not @is_lit { ask_to_bend_again.stop() }
+    ask_to_bend_again.stop()
   }
 
   // A small desk hasn't room for both the note and a nudge.
@@ -49,27 +48,16 @@ pub view Workbench(order: Order) {
   }
 
   fn run(action: Action) {
-    before = @session.work()
-    @session.apply(action)
-    if @session.work() != before { progress.save(order.id, @session.work()) }
-    if @job.bench != before.bench { play_sound(before.bench, @job.bench) }
-
-    // Enter sets a run down, or marks a cell, only while the board has the focus.
-    awaits_enter = if @session.pencil is none {
-      action is :pick(_) or (@job.hand is :placing(_, _) and action != :nudge)
-    } else {
-      action is :pencil | :go(_) | :sweep(_)
-    }
-
-    if awaits_enter { Window.focus("board") }
+    before = @job.bench
+    @solving.apply(action)
+    if @job.bench != before { sounds.play_move(before, @job.bench) }
+    if @session.awaits_enter(action) { stage.focus() }
   }
 
   action ask_to_bend_again() {
     skip if running
 
-    if not await question.is_sure("Clear this sign?", "Clear it") { return }
-    @session.bend_again()
-    progress.save(order.id, @session.work())
+    if await question.is_sure("Clear this sign?", "Clear it") { @solving.bend_again() }
   }
 
   <Room
@@ -121,14 +109,6 @@ pub view Workbench(order: Order) {
       </div>
     }
   </Room>
-}
-
-fn play_sound(before: Bench, after: Bench) {
-  if after.laid().first_where(run => not before.runs.has(run)) is some(run) {
-    sounds.clink(run.length())
-  }
-
-  if after.is_lit() { sounds.buzz() }
 }
 
 view Finished(order: Order, hints: Int, on.again) {
