@@ -53,6 +53,10 @@ h1 {
 
   /* A mouse's scroll bar would otherwise shift the buttons as it came and went. */
   .desk { gap: 0.5rem; padding: 0.6rem; scrollbar-gutter: stable; scrollbar-width: thin }
+
+  /* Here an order's tools keep to the foot of the desk, and the rest scrolls behind them. */
+  .desk > :global(.dock) { position: sticky; bottom: 0; order: 1; background: var(--panel); box-shadow: 0 0.3rem 0 0.7rem var(--panel) }
+  .desk:has(:global(.dock)) { scroll-padding-block: 0.4rem 7rem }
 }
 
 @media (max-width: 44rem) and (orientation: portrait) {

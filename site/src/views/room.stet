@@ -1,4 +1,6 @@
-// The layout of a screen where glass is bent: a bar, a board, and a column beside it.
+// The layout of a screen where glass is bent: a bar, a board, and a desk for everything else. The
+// desk is under the board on an upright phone, and otherwise beside it. On any phone, a child whose
+// class is "dock" keeps to the foot of the desk.
 import icons { Icon }
 import widgets/dialog
 import widgets/shortcuts { Command }
@@ -10,9 +12,10 @@ import ./help { Help }
 pub view Room(
   heading: Str,
   keys: [Command<Action>],
-  buttons: view(),
+  can_start_over: Bool,
   board: view(),
   children: view(),
+  on.start_over,
   ...main,
 ) {
   var shows_help = false
@@ -24,7 +27,12 @@ pub view Room(
         <Icon name={icons.arrow_left}/>
       </a>
       <h1>{heading}</h1>
-      buttons()
+      <BarButton
+        label="Start over"
+        icon={icons.rotate_ccw}
+        disabled={not can_start_over}
+        on.click={on.start_over()}
+      />
       <BarButton
         label={if sounds.is_muted { "Turn sound on" } else { "Turn sound off" }}
         icon={if sounds.is_muted { icons.volume_x } else { icons.volume_2 }}
@@ -44,6 +52,8 @@ pub view Room(
   </main>
 }
 
-pub view BarButton(label: Str, icon: icons.Drawing, ...button) {
+pub fn show_top_of_desk() { Window.scroll("desk", 0, 0) }
+
+view BarButton(label: Str, icon: icons.Drawing, ...button) {
   <button class="ghost icon" aria-label={label} data-tip={label} ...><Icon name={icon}/></button>
 }

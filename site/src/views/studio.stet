@@ -1,8 +1,6 @@
 // The screen where players bend signs of their own.
-import icons
 import widgets/shortcuts
 import ../input/commands { Action }
-import ../input/sketch { Sketch }
 import ../input/words
 import ../paint/scene { Board }
 import ../rules/design { Design }
@@ -11,16 +9,17 @@ import ../state/own_signs
 import ../state/sitting
 import ../state/sounds
 import ./gift { Share }
-import ./room { BarButton, Room }
+import ./room { Room }
+import ./sayings { Message }
 import ./shelf { Shelf }
 import ./stage { Stage }
-import ./tools { LayerTool, Tool }
+import ./tools { StudioTools }
 
 pub view Studio() {
+  var keys = shortcuts.Listener()
   live designing = sitting.designing()
   live sketch = @designing.sketch
   live is_lit = @designing.is_lit
-  var keys = shortcuts.Listener()
   live usable = if @sketch.tube.runs.is_empty() { commands.bending } else { commands.designing }
 
   fn run(action: Action) {
@@ -42,16 +41,10 @@ pub view Studio() {
   <Room
     heading="Bend your own"
     keys={commands.designing}
+    can_start_over={not @is_lit and not @sketch.tube.runs.is_empty()}
+    on.start_over={run(:start_over)}
     on.keydown={if not @is_lit and @keys.press(event, @usable) is some(action) { run(action) }}
   >
-    view buttons() {
-      <BarButton
-        label="Start over"
-        icon={icons.rotate_ccw}
-        disabled={@is_lit or @sketch.tube.runs.is_empty()}
-        on.click={run(:start_over)}
-      />
-    }
     view board() {
       <Stage
         scene={
@@ -70,10 +63,8 @@ pub view Studio() {
       <Share sign={own_signs.draft}/>
       <button class="ghost" on.click={@designing.switch_off()}>"Keep bending"</button>
     } else {
-      <Tools sketch={@sketch} on.run={run(value)}/>
-      <p class="message" class.remark={@sketch.remark is not none} role="status">
-        {@sketch.remark else words.sketch_status(@sketch)}
-      </p>
+      <StudioTools sketch={@sketch} on.run={run(value)}/>
+      <Message remark={@sketch.remark} status={words.sketch_status(@sketch)}/>
       <button
         class="primary"
         disabled={not own_signs.draft.has_fair_length()}
@@ -88,43 +79,6 @@ pub view Studio() {
     }
     <Shelf on.choose={choose(value)}/>
   </Room>
-}
-
-view Tools(sketch: Sketch, on.run: Action) {
-  live can_change_layer = sketch.grip()?.open.has(sketch.tube.end().through()) == true
-
-  <div class="tools pairs">
-    <LayerTool
-      at={sketch.tube.end()}
-      disabled={not @can_change_layer}
-      on.click={on.run(:change_layer)}
-    />
-    <Tool
-      label="Take back"
-      icon={icons.delete}
-      disabled={sketch.is_placing}
-      on.click={on.run(:take_back)}
-    />
-    <Tool
-      label="Undo"
-      icon={icons.undo_2}
-      disabled={not sketch.history.can_undo()}
-      on.click={on.run(:undo)}
-    />
-    <Tool
-      label="Redo"
-      icon={icons.redo_2}
-      disabled={not sketch.history.can_redo()}
-      on.click={on.run(:redo)}
-    />
-    <Tool
-      class="wide"
-      label="Mirror"
-      icon={icons.flip_vertical_2}
-      disabled={sketch.tube.runs.is_empty()}
-      on.click={on.run(:mirror)}
-    />
-  </div>
 }
 
 // A word that's being composed can pass `maxlength`. It stays in the field until it's a Title.
