@@ -1,7 +1,7 @@
 // A puzzle that's being solved. Its runs can be laid in any order, so there may be several pieces.
 import ./puzzle { Puzzle }
 import ./space { Run, Spot }
-import ./tube { Counts, Refusal, clash, go_together }
+import ./tube { Counts, Refusal, go_together, refusal_between }
 
 // Other files can't write `runs`, so nothing that a player does can break these claims.
 pub type Bench { pub readonly puzzle: Puzzle, pub readonly runs: List<Run?> }
@@ -58,19 +58,23 @@ pub fn Bench.refusal(self, index: Int, run: Run) -> Refusal? {
   claim (result is none) == @has_room_for(index, run)
 
   // A fault in the bend itself is the most useful one to hear of, so the neighbors come first.
-  if @clash_with(index - 1, index, run) is some(refusal) { return refusal }
-  if @clash_with(index + 1, index, run) is some(refusal) { return refusal }
+  if @refusal_by(index - 1, index, run) is some(refusal) { return refusal }
+  if @refusal_by(index + 1, index, run) is some(refusal) { return refusal }
   for other in 0..@runs.size {
-    if @clash_with(other, index, run) is some(refusal) { return refusal }
+    if @refusal_by(other, index, run) is some(refusal) { return refusal }
   }
 
   @puzzle.refusal(index, run)
 }
 
-fn Bench.clash_with(self, other: Int, index: Int, run: Run) -> Refusal? {
+fn Bench.refusal_by(self, other: Int, index: Int, run: Run) -> Refusal? {
   laid = try @run(other)
   if other == index { return none }
-  if other < index { clash(laid, run, index - other) } else { clash(run, laid, other - index) }
+  if other < index {
+    refusal_between(laid, run, index - other)
+  } else {
+    refusal_between(run, laid, other - index)
+  }
 }
 
 // A run is refused only if it breaks a rule. The counts are no reason to refuse one, since it's for

@@ -140,7 +140,7 @@ pub fn Puzzle.refusal(self, index: Int, run: Run) -> Refusal? {
 }
 
 // How many spots the tube takes on the back layer. A player could add this up from the note.
-pub fn Puzzle.dark_spots(self) -> Int { @lengths.sum() + 1 - @counts.rows.sum() }
+pub fn Puzzle.black_spots(self) -> Int { @lengths.sum() + 1 - @counts.rows.sum() }
 
 const pin_letters = "BCDEFGHIJKLMNOPQRSTUVWXYbcdefghijklmnopqrstuvwxy"
 

@@ -71,7 +71,7 @@ fn Position.is_place(self, index: Int, run: Run) -> Bool {
   not spots_of(run).any(spot => @marked(:dark).has(spot))
     and known.all(cell => known.count(it => it.y == cell.y) <= puzzle.counts.rows[cell.y])
     and known.all(cell => known.count(it => it.x == cell.x) <= puzzle.counts.columns[cell.x])
-    and after.known(1).size <= puzzle.dark_spots()
+    and after.known(1).size <= puzzle.black_spots()
     and @is_within_reach(run.from, index, -1)
     and @is_within_reach(run.to, index, 1)
 }

@@ -39,20 +39,22 @@ type Search {
   goals: List<Goal>,
   budget: Int,
   path: List<Run> = [],
-  is_taken: List<Bool>,
+
+  // Whether the path has taken each spot, at the index that `place` gives.
+  taken: List<Bool>,
 
   // How many more spots the tube has to take in each row and column, and on the back layer.
   rows_left: List<Int>,
   columns_left: List<Int>,
-  dark_left: Int,
+  black_left: Int,
 }
-  claim is_tally(@puzzle, @is_taken, @rows_left, @columns_left)
+  claim is_tally(@puzzle, @taken, @rows_left, @columns_left)
   claim are_goals(@puzzle, @goals)
 
 fn Search.new(puzzle: Puzzle, known: [Run], budget: Int) -> Search {
   proved require puzzle.is_answer(known)
   claim result.puzzle == puzzle and result.known == known and result.path.is_empty()
-  claim every mark in result.is_taken { not mark }
+  claim every flag in result.taken { not flag }
   claim result.spots_left() == puzzle.lengths.sum() + 1
   claim result.rows_left == puzzle.counts.rows and result.columns_left == puzzle.counts.columns
 
@@ -62,10 +64,10 @@ fn Search.new(puzzle: Puzzle, known: [Run], budget: Int) -> Search {
     known,
     goals: goals_of(puzzle),
     budget,
-    is_taken: List.filled(puzzle.grid.width * puzzle.grid.height * 2, false),
+    taken: List.filled(puzzle.grid.width * puzzle.grid.height * 2, false),
     rows_left: puzzle.counts.rows,
     columns_left: puzzle.counts.columns,
-    dark_left: puzzle.dark_spots(),
+    black_left: puzzle.black_spots(),
   }
 }
 
@@ -152,11 +154,11 @@ fn Search.extend(edit self, from: Spot, last_axis: Axis?) -> Bool {
 fn Search.has_room(self, from: Spot, heading: Heading, length: Int) -> Bool {
   spec run = Run { from, to: from.moved(heading, length) }
   proved require @fits(from, heading, length)
-  claim result == (marks_steps(@is_taken, @puzzle.grid, run, false) and @has_cells_for(run))
+  claim result == (are_steps_taken(@taken, @puzzle.grid, run, false) and @has_cells_for(run))
 
   for step in 1..=length {
-    invariant marks_steps(
-      @is_taken,
+    invariant are_steps_taken(
+      @taken,
       @puzzle.grid,
       Run { from, to: from.moved(heading, step - 1) },
       false,
@@ -165,7 +167,7 @@ fn Search.has_room(self, from: Spot, heading: Heading, length: Int) -> Bool {
     spot = from.moved(heading, step)
     prove @puzzle.grid.has(spot) and steps_on(run, spot.x, spot.y, spot.layer)
 
-    if @is_taken[@place(spot)] { return false }
+    if @taken[@place(spot)] { return false }
     if spot.layer == space.front and (@rows_left[spot.y] == 0 or @columns_left[spot.x] == 0) {
       return false
     }
@@ -177,7 +179,7 @@ fn Search.has_room(self, from: Spot, heading: Heading, length: Int) -> Bool {
 fn Search.lay(edit self, from: Spot, heading: Heading, length: Int) {
   spec run = Run { from, to: from.moved(heading, length) }
   proved require @fits(from, heading, length) and @has_counted_its_path() and @has_passed_no_count()
-  proved require marks_steps(@is_taken, @puzzle.grid, run, false) and @has_cells_for(run)
+  proved require are_steps_taken(@taken, @puzzle.grid, run, false) and @has_cells_for(run)
   proved require @puzzle.follows_the_note(@path + [run]) and meets_pins(@path + [run], @puzzle.pins)
   claim @has_the_task_of(old self) and @path == old @path + [run] and @has_counted_its_path()
   claim @has_passed_no_count() == @is_within_counts(run.to)
@@ -202,7 +204,7 @@ fn Search.lift(edit self, from: Spot, heading: Heading, length: Int) {
 fn Search.count_run(edit self, from: Spot, heading: Heading, length: Int, change: Int) {
   spec run = Run { from, to: from.moved(heading, length) }
   proved require @fits(from, heading, length) and (change == 1 or change == -1)
-  proved require marks_steps(@is_taken, @puzzle.grid, run, change < 0)
+  proved require are_steps_taken(@taken, @puzzle.grid, run, change < 0)
   claim @has_the_task_of(old self) and @path == old @path and @has_counted(old self, run, change)
   claim @spots_left() == (old self).spots_left() - change * length
 
@@ -216,15 +218,15 @@ fn Search.count_run(edit self, from: Spot, heading: Heading, length: Int, change
 }
 
 fn Search.is_within_counts(self, end: Spot) -> Bool {
-  @dark_left >= 0 and @rows_left[end.y] >= 0 and @columns_left[end.x] >= 0
+  @black_left >= 0 and @rows_left[end.y] >= 0 and @columns_left[end.x] >= 0
 }
 
 // Takes a spot if `change` is 1, and gives it back if it's -1.
 fn Search.count(edit self, spot: Spot, change: Int) {
   proved require @puzzle.grid.has(spot)
   proved require change
-    == if is_marked(@is_taken, @puzzle.grid, spot.x, spot.y, spot.layer) { -1 } else { 1 }
-  claim is_marked_at(old @is_taken, @is_taken, @puzzle.grid, spot, change > 0)
+    == if is_taken(@taken, @puzzle.grid, spot.x, spot.y, spot.layer) { -1 } else { 1 }
+  claim changes_one_spot(old @taken, @taken, @puzzle.grid, spot, change > 0)
   claim @spots_left() == (old self).spots_left() - change
   claim every y, left in @rows_left {
     left == (old @rows_left)[y] - if is_at(spot, spot.x, y, space.front) { change } else { 0 }
@@ -236,10 +238,10 @@ fn Search.count(edit self, spot: Spot, change: Int) {
 
   claim @has_the_task_of(old self) and @path == old @path
 
-  @is_taken[@place(spot)] = change > 0
-  proof one_mark_is_counted_once(old @is_taken, @is_taken, @puzzle.grid, spot, change)
+  @taken[@place(spot)] = change > 0
+  proof one_spot_is_counted_once(old @taken, @taken, @puzzle.grid, spot, change)
   if spot.layer == space.back {
-    @dark_left -= change
+    @black_left -= change
   } else {
     @rows_left[spot.y] -= change
     @columns_left[spot.x] -= change

@@ -85,7 +85,7 @@ pub fn Survey.objection(self, index: Int, run: Run) -> Objection? {
     }
   }
 
-  if @black_with(run) > @bench.puzzle.dark_spots() { return :too_much_black }
+  if @black_with(run) > @bench.puzzle.black_spots() { return :too_much_black }
 
   (before, after) = (@tether_before(index), @tether_after(index + 1))
   if not before.reaches(run.from) { return :out_of_reach(before.joint) }

@@ -22,7 +22,8 @@ pub spec fn go_together(earlier: Run, later: Run, gap: Int) -> Bool {
   }
 }
 
-pub fn clash(earlier: Run, later: Run, gap: Int) -> Refusal? {
+// Why two such runs can't both be laid, if they can't.
+pub fn refusal_between(earlier: Run, later: Run, gap: Int) -> Refusal? {
   claim (result is none) == go_together(earlier, later, gap)
 
   if gap != 1 {
@@ -89,7 +90,7 @@ pub fn Tube.add(edit self, heading: Heading, length: Int) {
   run = Run { from: @end(), to: @end().moved(heading, length) }
   if not @grid.has(run.to) { fail Refusal.off_the_grid }
   for index, earlier in reverse @runs {
-    if clash(earlier, run, @runs.size - index) is some(refusal) { fail refusal }
+    if refusal_between(earlier, run, @runs.size - index) is some(refusal) { fail refusal }
   }
 
   @runs.push(run)

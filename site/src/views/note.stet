@@ -21,10 +21,10 @@ pub view Note(job: Job, nudged: Int?, on.pick: Int) {
     </ol>
     <p>
       "{puzzle.counts.rows.sum().with_noun("cell glows", "cells glow")}. "
-      if puzzle.dark_spots() == 0 {
+      if puzzle.black_spots() == 0 {
         "No black paint."
       } else {
-        "{puzzle.dark_spots()} painted black."
+        "{puzzle.black_spots()} painted black."
       }
     </p>
   </section>

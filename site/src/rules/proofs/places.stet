@@ -65,7 +65,7 @@ proof fn Survey.an_answer_has_all_that_is_known(
 
 proof fn Survey.an_answer_is_not_too_black(self, answer: [Run], index: Int) {
   require @allows(answer) and 0 <= index < answer.size
-  claim @black_with(answer[index]) <= @bench.puzzle.dark_spots()
+  claim @black_with(answer[index]) <= @bench.puzzle.black_spots()
 
   (grid, run) = (@grid(), answer[index])
   ys = range_list(0, grid.height)
@@ -92,7 +92,7 @@ proof fn Survey.an_answer_has_its_places(self, answer: [Run], index: Int) {
     @an_answer_has_all_that_is_known(answer, index, along, front)
   }
 
-  claim @black_with(answer[index]) <= @bench.puzzle.dark_spots()
+  claim @black_with(answer[index]) <= @bench.puzzle.black_spots()
   claim joint_of(answer, index) == answer[index].from
   claim joint_of(answer, index + 1) == answer[index].to
 

@@ -32,23 +32,23 @@ spec fn is_at(spot: Spot, x: Int, y: Int, layer: Int) -> Bool {
   spot.x == x and spot.y == y and spot.layer == layer
 }
 
-spec fn marks_path(marks: [Bool], grid: Grid, start: Spot, path: [Run]) -> Bool {
+spec fn takes_path(taken: [Bool], grid: Grid, start: Spot, path: [Run]) -> Bool {
   every x in 0..grid.width {
     every y in 0..grid.height {
       every layer in 0..2 {
-        is_marked(marks, grid, x, y, layer)
+        is_taken(taken, grid, x, y, layer)
           == (is_at(start, x, y, layer) or has_glass(path, x, y, layer))
       }
     }
   }
 }
 
-// The run's steps are all marked, or else none of them is.
-spec fn marks_steps(marks: [Bool], grid: Grid, run: Run, mark: Bool) -> Bool {
+// The run's steps are all taken, or else none of them is.
+spec fn are_steps_taken(taken: [Bool], grid: Grid, run: Run, expected: Bool) -> Bool {
   every x in 0..grid.width {
     every y in 0..grid.height {
       every layer in 0..2 {
-        if steps_on(run, x, y, layer) { is_marked(marks, grid, x, y, layer) == mark }
+        if steps_on(run, x, y, layer) { is_taken(taken, grid, x, y, layer) == expected }
       }
     }
   }
@@ -59,7 +59,7 @@ spec fn differ_only_on(before: [Bool], after: [Bool], grid: Grid, run: Run) -> B
     every y in 0..grid.height {
       every layer in 0..2 {
         steps_on(run, x, y, layer)
-          or is_marked(after, grid, x, y, layer) == is_marked(before, grid, x, y, layer)
+          or is_taken(after, grid, x, y, layer) == is_taken(before, grid, x, y, layer)
       }
     }
   }
@@ -79,12 +79,12 @@ spec fn Search.has_counted_its_path(self) -> Bool {
   @puzzle.pins[0] is some(start)
     and @puzzle.follows_the_note(@path)
     and meets_pins(@path, @puzzle.pins)
-    and marks_path(@is_taken, @puzzle.grid, start, @path)
+    and takes_path(@taken, @puzzle.grid, start, @path)
     and @spots_left() == @puzzle.lengths[@path.size..].sum()
 }
 
 spec fn Search.has_passed_no_count(self) -> Bool {
-  (@path.is_empty() or @dark_left >= 0)
+  (@path.is_empty() or @black_left >= 0)
     and (every left in @rows_left { left >= 0 })
     and every left in @columns_left { left >= 0 }
 }
@@ -104,8 +104,8 @@ spec fn Search.fits(self, from: Spot, heading: Heading, length: Int) -> Bool {
 
 // A run can take several cells only from the row or the column that it ends in.
 spec fn Search.has_counted(self, before: Search, run: Run, change: Int) -> Bool {
-  marks_steps(@is_taken, @puzzle.grid, run, change > 0)
-    and differ_only_on(before.is_taken, @is_taken, @puzzle.grid, run)
+  are_steps_taken(@taken, @puzzle.grid, run, change > 0)
+    and differ_only_on(before.taken, @taken, @puzzle.grid, run)
     and (every y, left in @rows_left {
       (y == run.from.y == run.to.y)
         or before.rows_left.get(y)
@@ -157,7 +157,7 @@ proof fn Search.a_free_run_is_lawful(self, run: Run, heading: Heading, last_axis
     and run.heading() == heading
     and run.length() == @puzzle.lengths[@path.size]
   require distance(run.to, @goals[@path.size + 1].spot) <= @goals[@path.size + 1].reach
-  require marks_steps(@is_taken, @puzzle.grid, run, false)
+  require are_steps_taken(@taken, @puzzle.grid, run, false)
   claim @puzzle.follows_the_note(@path + [run]) and meets_pins(@path + [run], @puzzle.pins)
 
   prove every index, earlier in @path { go_together(earlier, run, @path.size - index) } by {
@@ -166,7 +166,7 @@ proof fn Search.a_free_run_is_lawful(self, run: Run, heading: Heading, last_axis
       prove every spot: Spot { not (earlier.covers(spot) and run.covers(spot)) } by {
         if earlier.covers(spot) {
           prove @puzzle.grid.has(spot) and has_glass(@path, spot.x, spot.y, spot.layer)
-          prove is_marked(@is_taken, @puzzle.grid, spot.x, spot.y, spot.layer)
+          prove is_taken(@taken, @puzzle.grid, spot.x, spot.y, spot.layer)
         }
       }
     }
@@ -181,17 +181,17 @@ proof fn Search.a_whole_path_is_an_answer(self) {
     and 0 < @path.size == @puzzle.lengths.size
   claim @puzzle.is_answer(@path)
 
-  @marks_are_glass()
+  @taken_spots_are_glass()
 }
 
-proof fn Search.marks_are_glass(self) {
+proof fn Search.taken_spots_are_glass(self) {
   require @has_counted_its_path() and @path.size > 0
   claim every y in 0..@puzzle.grid.height {
-    marked_in_row(@is_taken, @puzzle.grid, y) == glowing_in_row(@puzzle.grid, @path, y)
+    taken_in_row(@taken, @puzzle.grid, y) == glowing_in_row(@puzzle.grid, @path, y)
   }
 
   claim every x in 0..@puzzle.grid.width {
-    marked_in_column(@is_taken, @puzzle.grid, x) == glowing_in_column(@puzzle.grid, @path, x)
+    taken_in_column(@taken, @puzzle.grid, x) == glowing_in_column(@puzzle.grid, @path, x)
   }
 
   prove @puzzle.pins[0] is some(start) and passes_through(@path[0], start.x, start.y, start.layer)
@@ -203,15 +203,14 @@ proof fn Search.one_path_has_one_tally(self, other: Search) {
   require @puzzle == other.puzzle and @path == other.path
   claim @rows_left == other.rows_left
     and @columns_left == other.columns_left
-    and @dark_left == other.dark_left
+    and @black_left == other.black_left
 
   prove every y in 0..@puzzle.grid.height {
-    marked_in_row(@is_taken, @puzzle.grid, y) == marked_in_row(other.is_taken, @puzzle.grid, y)
+    taken_in_row(@taken, @puzzle.grid, y) == taken_in_row(other.taken, @puzzle.grid, y)
   }
 
   prove every x in 0..@puzzle.grid.width {
-    marked_in_column(@is_taken, @puzzle.grid, x)
-      == marked_in_column(other.is_taken, @puzzle.grid, x)
+    taken_in_column(@taken, @puzzle.grid, x) == taken_in_column(other.taken, @puzzle.grid, x)
   }
 }
 
@@ -225,8 +224,8 @@ proof fn an_answer_is_within_reach(puzzle: Puzzle, goals: [Goal], answer: [Run],
   if index + 1 < answer.size { an_answer_is_within_reach(puzzle, goals, answer, index + 1) }
 }
 
-// The search's marks are all on this answer, so it has passed no count. And where the answer lights
-// a cell that isn't marked, that cell's row and column have room for it.
+// The spots that the search has taken are all on this answer, so it has passed no count. And where
+// the answer lights a cell that isn't taken, that cell's row and column have room for it.
 proof fn Search.an_answer_has_its_cells(self, answer: [Run], x: Int, y: Int) {
   require @has_counted_its_path()
     and @puzzle.is_answer(answer)
@@ -235,27 +234,27 @@ proof fn Search.an_answer_has_its_cells(self, answer: [Run], x: Int, y: Int) {
   require 0 <= x < @puzzle.grid.width and 0 <= y < @puzzle.grid.height
   claim @rows_left[y] >= 0 and @columns_left[x] >= 0
   claim if has_glass(answer, x, y, space.front)
-      and not is_marked(@is_taken, @puzzle.grid, x, y, space.front) {
+      and not is_taken(@taken, @puzzle.grid, x, y, space.front) {
     @rows_left[y] > 0 and @columns_left[x] > 0
   }
 
   grid = @puzzle.grid
   prove every a in 0..grid.width {
     every b in 0..grid.height {
-      if is_marked(@is_taken, grid, a, b, space.front) { has_glass(answer, a, b, space.front) }
+      if is_taken(@taken, grid, a, b, space.front) { has_glass(answer, a, b, space.front) }
     }
   }
 
   fewer_are_counted(
     grid.width,
     x,
-    a => is_marked(@is_taken, grid, a, y, space.front),
+    a => is_taken(@taken, grid, a, y, space.front),
     a => has_glass(answer, a, y, space.front),
   )
   fewer_are_counted(
     grid.height,
     y,
-    b => is_marked(@is_taken, grid, x, b, space.front),
+    b => is_taken(@taken, grid, x, b, space.front),
     b => has_glass(answer, x, b, space.front),
   )
 }
@@ -285,7 +284,7 @@ proof fn Search.an_answer_goes_on(
   claim heading.axis != last_axis and @puzzle.grid.has(run.to)
   claim run.from == from and run.to == from.moved(heading, @puzzle.lengths[@path.size])
   claim distance(run.to, @goals[@path.size + 1].spot) <= @goals[@path.size + 1].reach
-  claim marks_steps(@is_taken, @puzzle.grid, run, false) and @has_cells_for(run)
+  claim are_steps_taken(@taken, @puzzle.grid, run, false) and @has_cells_for(run)
 
   an_answer_is_within_reach(@puzzle, @goals, answer, @path.size)
   prove every index, earlier in @path { go_together(earlier, run, @path.size - index) }
@@ -298,7 +297,7 @@ proof fn Search.an_answer_goes_on(
   prove every x in 0..@puzzle.grid.width {
     every y in 0..@puzzle.grid.height {
       every layer in 0..2 {
-        if steps_on(run, x, y, layer) { not is_marked(@is_taken, @puzzle.grid, x, y, layer) }
+        if steps_on(run, x, y, layer) { not is_taken(@taken, @puzzle.grid, x, y, layer) }
       }
     }
   } by {
@@ -335,7 +334,7 @@ proof fn Search.an_answer_passes_no_count(self, answer: [Run]) {
   }
 
   if @path.size > 0 {
-    @marks_are_glass()
+    @taken_spots_are_glass()
     the_rest_lights_few_cells(@puzzle, answer, @path.size)
     prove @rows_left == range_list(0, grid.height)
       .map(y => glowing_in_row(grid, answer, y) - glowing_in_row(grid, @path, y))
@@ -437,7 +436,7 @@ proof fn Search.no_rival_is_cut_off(self, from: Spot, last_axis: Axis?, heading:
       heading.axis != last_axis
         and @puzzle.grid.has(run.to)
         and distance(run.to, @goals[@path.size + 1].spot) <= @goals[@path.size + 1].reach
-        and marks_steps(@is_taken, @puzzle.grid, run, false)
+        and are_steps_taken(@taken, @puzzle.grid, run, false)
         and @has_cells_for(run)
         and is_rival(@puzzle, @known, @path + [run], answer)
     }

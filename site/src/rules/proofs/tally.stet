@@ -1,83 +1,89 @@
 // What the search's running counts mean.
 part of solver
 
-spec fn is_marked(marks: [Bool], grid: Grid, x: Int, y: Int, layer: Int) -> Bool {
+spec fn is_taken(taken: [Bool], grid: Grid, x: Int, y: Int, layer: Int) -> Bool {
   opaque
-  marks.get((y * grid.width + x) * 2 + layer) == true
+  taken.get((y * grid.width + x) * 2 + layer) == true
 }
 
-spec fn marked_in_row(marks: [Bool], grid: Grid, y: Int) -> Int {
-  range_list(0, grid.width).count(x => is_marked(marks, grid, x, y, space.front))
+spec fn taken_in_row(taken: [Bool], grid: Grid, y: Int) -> Int {
+  range_list(0, grid.width).count(x => is_taken(taken, grid, x, y, space.front))
 }
 
-spec fn marked_in_column(marks: [Bool], grid: Grid, x: Int) -> Int {
-  range_list(0, grid.height).count(y => is_marked(marks, grid, x, y, space.front))
+spec fn taken_in_column(taken: [Bool], grid: Grid, x: Int) -> Int {
+  range_list(0, grid.height).count(y => is_taken(taken, grid, x, y, space.front))
 }
 
-// Each row and column has its count left, less the cells that are marked in it.
-spec fn is_tally(puzzle: Puzzle, marks: [Bool], rows_left: [Int], columns_left: [Int]) -> Bool {
+// Each row and column has its count left, less the cells that are taken in it.
+spec fn is_tally(puzzle: Puzzle, taken: [Bool], rows_left: [Int], columns_left: [Int]) -> Bool {
   (grid, counts) = (puzzle.grid, puzzle.counts)
-  marks.size == grid.width * grid.height * 2
+  taken.size == grid.width * grid.height * 2
     and rows_left.size == grid.height
     and counts.rows.size == grid.height
     and columns_left.size == grid.width
     and counts.columns.size == grid.width
     and (every y in 0..grid.height {
-      rows_left[y] == counts.rows[y] - marked_in_row(marks, grid, y)
+      rows_left[y] == counts.rows[y] - taken_in_row(taken, grid, y)
     })
     and (every x in 0..grid.width {
-      columns_left[x] == counts.columns[x] - marked_in_column(marks, grid, x)
+      columns_left[x] == counts.columns[x] - taken_in_column(taken, grid, x)
     })
     and rows_left.sum() == columns_left.sum()
 }
 
-spec fn is_marked_at(before: [Bool], after: [Bool], grid: Grid, spot: Spot, mark: Bool) -> Bool {
+spec fn changes_one_spot(
+  before: [Bool],
+  after: [Bool],
+  grid: Grid,
+  spot: Spot,
+  is_now_taken: Bool,
+) -> Bool {
   every x in 0..grid.width {
     every y in 0..grid.height {
       every layer in 0..2 {
-        is_marked(after, grid, x, y, layer)
+        is_taken(after, grid, x, y, layer)
           == if x == spot.x and y == spot.y and layer == spot.layer {
-            mark
+            is_now_taken
           } else {
-            is_marked(before, grid, x, y, layer)
+            is_taken(before, grid, x, y, layer)
           }
       }
     }
   }
 }
 
-proof fn one_mark_is_counted_once(
+proof fn one_spot_is_counted_once(
   before: [Bool],
   after: [Bool],
   grid: Grid,
   spot: Spot,
   change: Int,
 ) {
-  require grid.has(spot) and is_marked_at(before, after, grid, spot, change > 0)
-  require change == if is_marked(before, grid, spot.x, spot.y, spot.layer) { -1 } else { 1 }
+  require grid.has(spot) and changes_one_spot(before, after, grid, spot, change > 0)
+  require change == if is_taken(before, grid, spot.x, spot.y, spot.layer) { -1 } else { 1 }
   claim every y in 0..grid.height {
-    marked_in_row(after, grid, y)
-      == marked_in_row(before, grid, y)
+    taken_in_row(after, grid, y)
+      == taken_in_row(before, grid, y)
         + if y == spot.y and spot.layer == space.front { change } else { 0 }
   } by {
     count_differs_at(
       range_list(0, grid.width),
       spot.x,
-      x => is_marked(before, grid, x, y, space.front),
-      x => is_marked(after, grid, x, y, space.front),
+      x => is_taken(before, grid, x, y, space.front),
+      x => is_taken(after, grid, x, y, space.front),
     )
   }
 
   claim every x in 0..grid.width {
-    marked_in_column(after, grid, x)
-      == marked_in_column(before, grid, x)
+    taken_in_column(after, grid, x)
+      == taken_in_column(before, grid, x)
         + if x == spot.x and spot.layer == space.front { change } else { 0 }
   } by {
     count_differs_at(
       range_list(0, grid.height),
       spot.y,
-      y => is_marked(before, grid, x, y, space.front),
-      y => is_marked(after, grid, x, y, space.front),
+      y => is_taken(before, grid, x, y, space.front),
+      y => is_taken(after, grid, x, y, space.front),
     )
   }
 }
@@ -98,7 +104,7 @@ proof fn rows_and_columns_agree(counts: Counts, grid: Grid, runs: [Run]) {
   prove counts.columns == xs.map(x => glowing_in_column(grid, runs, x))
 }
 
-spec fn Search.spots_left(self) -> Int { @rows_left.sum() + @dark_left }
+spec fn Search.spots_left(self) -> Int { @rows_left.sum() + @black_left }
 
 spec fn Search.has_the_task_of(self, other: Search) -> Bool {
   @puzzle == other.puzzle and @known == other.known and @goals == other.goals
