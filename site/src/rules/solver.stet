@@ -1,5 +1,6 @@
 // Searches for a second answer to a puzzle, by trying every way to bend each run in turn.
 import ./puzzle { Puzzle, meets_pins }
+import ./proofs/steps { glass_on, the_rest_lights_few_cells }
 import ./space { Axis, Grid, Heading, Run, Spot, passes_through }
 import ./tube { Counts, glowing_in_column, glowing_in_row, go_together, has_glass }
 

@@ -3,11 +3,10 @@
 import ./bench { Bench }
 import ./line { Line }
 import ./marks { Marks }
-import ./puzzle { Puzzle }
+import ./proofs/steps { an_answer_has_no_more_black, glass_in }
 import ./space { Grid, Heading, Run, Spot, back, front }
-import ./tube { Refusal, go_together, has_glass }
+import ./tube { Refusal, has_glass }
 
-part proofs/paint
 part proofs/places
 
 // Why a run has no place where it was tried.

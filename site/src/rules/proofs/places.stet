@@ -75,7 +75,7 @@ proof fn Survey.an_answer_is_not_too_black(self, answer: [Run], index: Int) {
     @an_answer_has_all_that_is_known(answer, index, :row(y), back)
   }
 
-  an_answer_has_paint_enough(@bench.puzzle, answer)
+  an_answer_has_no_more_black(@bench.puzzle, answer)
 }
 
 // The tests for a place never rule out where a run really goes.

@@ -338,80 +338,9 @@ proof fn Search.an_answer_passes_no_count(self, answer: [Run]) {
     the_rest_lights_few_cells(@puzzle, answer, @path.size)
     prove @rows_left == range_list(0, grid.height)
       .map(y => glowing_in_row(grid, answer, y) - glowing_in_row(grid, @path, y))
-    prove @rows_left.sum() == glowing(grid, answer) - glowing(grid, @path)
+    prove @rows_left.sum()
+      == glass_on(grid, answer, space.front) - glass_on(grid, @path, space.front)
   }
-}
-
-spec fn glowing(grid: Grid, runs: [Run]) -> Int {
-  range_list(0, grid.height).sum(y => glowing_in_row(grid, runs, y))
-}
-
-proof fn the_rest_lights_few_cells(puzzle: Puzzle, answer: [Run], laid: Int) {
-  require puzzle.is_answer(answer) and 0 < laid <= answer.size
-  claim glowing(puzzle.grid, answer)
-    <= glowing(puzzle.grid, answer[..laid]) + puzzle.lengths[laid..].sum()
-  decreases answer.size - laid
-
-  if laid < answer.size {
-    the_rest_lights_few_cells(puzzle, answer, laid + 1)
-    run = answer[laid]
-    prove go_together(answer[laid - 1], run, 1)
-    if run.heading() is some(heading) {
-      a_step_lights_one_cell_at_most(puzzle.grid, answer[..laid], run, heading, run.length())
-    }
-  }
-}
-
-proof fn a_step_lights_one_cell_at_most(
-  grid: Grid,
-  runs: [Run],
-  run: Run,
-  heading: Heading,
-  length: Int,
-) {
-  require grid.has(run.from)
-    and grid.has(run.to)
-    and 0 <= length <= grid.width + grid.height
-    and run.to == run.from.moved(heading, length)
-  require has_glass(runs, run.from.x, run.from.y, run.from.layer)
-  claim glowing(grid, runs + [run]) <= glowing(grid, runs) + length
-  decreases length
-
-  if length > 0 {
-    shorter = Run { from: run.from, to: run.from.moved(heading, length - 1) }
-    a_step_lights_one_cell_at_most(grid, runs, shorter, heading, length - 1)
-    one_more_spot(grid, runs + [shorter], runs + [run], run.to)
-  } else {
-    prove every y in 0..grid.height {
-      glowing_in_row(grid, runs + [run], y) == glowing_in_row(grid, runs, y)
-    }
-  }
-}
-
-proof fn one_more_spot(grid: Grid, before: [Run], after: [Run], spot: Spot) {
-  require grid.has(spot)
-  require every x in 0..grid.width {
-    every y in 0..grid.height {
-      (x == spot.x and y == spot.y)
-        or has_glass(after, x, y, space.front) == has_glass(before, x, y, space.front)
-    }
-  }
-
-  claim glowing(grid, after) <= glowing(grid, before) + 1
-
-  count_differs_at(
-    range_list(0, grid.width),
-    spot.x,
-    x => has_glass(before, x, spot.y, space.front),
-    x => has_glass(after, x, spot.y, space.front),
-  )
-
-  sum_differs_at(
-    range_list(0, grid.height),
-    spot.y,
-    y => glowing_in_row(grid, before, y),
-    y => glowing_in_row(grid, after, y),
-  )
 }
 
 spec fn takes_one_of(headings: [Heading], answer: [Run], index: Int) -> Bool {

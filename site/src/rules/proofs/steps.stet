@@ -1,11 +1,14 @@
-// No answer has more black spots than the note says, since each step of a tube takes one spot.
-part of survey
+// Each step of a tube takes at most one more spot. So no answer has more black than the note says,
+// and the rest of an answer can't light more cells than it has steps.
+import ../puzzle { Puzzle }
+import ../space { Grid, Heading, Run, Spot, back, front }
+import ../tube { go_together, has_glass }
 
-spec fn glass_in(grid: Grid, runs: [Run], y: Int, layer: Int) -> Int {
+pub spec fn glass_in(grid: Grid, runs: [Run], y: Int, layer: Int) -> Int {
   range_list(0, grid.width).count(x => has_glass(runs, x, y, layer))
 }
 
-spec fn glass_on(grid: Grid, runs: [Run], layer: Int) -> Int {
+pub spec fn glass_on(grid: Grid, runs: [Run], layer: Int) -> Int {
   range_list(0, grid.height).sum(y => glass_in(grid, runs, y, layer))
 }
 
@@ -13,30 +16,43 @@ spec fn glass(grid: Grid, runs: [Run]) -> Int {
   glass_on(grid, runs, front) + glass_on(grid, runs, back)
 }
 
-proof fn an_answer_has_paint_enough(puzzle: Puzzle, answer: [Run]) {
+pub proof fn an_answer_has_no_more_black(puzzle: Puzzle, answer: [Run]) {
   require puzzle.is_answer(answer) and answer.size > 0
   claim glass_on(puzzle.grid, answer, back) <= puzzle.lengths.sum() + 1 - puzzle.counts.rows.sum()
 
   grid = puzzle.grid
-  the_first_runs_take_their_steps(puzzle, answer, answer.size)
+  the_rest_takes_its_steps(puzzle, answer, 0)
+  prove glass(grid, answer[..0]) == 0
   prove puzzle.counts.rows == range_list(0, grid.height).map(y => glass_in(grid, answer, y, front))
 }
 
-proof fn the_first_runs_take_their_steps(puzzle: Puzzle, answer: [Run], count: Int) {
-  require puzzle.is_answer(answer) and 0 < count <= answer.size
-  claim glass(puzzle.grid, answer[..count]) <= puzzle.lengths[..count].sum() + 1
-  decreases count
+pub proof fn the_rest_lights_few_cells(puzzle: Puzzle, answer: [Run], laid: Int) {
+  require puzzle.is_answer(answer) and 0 < laid <= answer.size
+  claim glass_on(puzzle.grid, answer, front)
+    <= glass_on(puzzle.grid, answer[..laid], front) + puzzle.lengths[laid..].sum()
 
-  (grid, earlier, run) = (puzzle.grid, answer[..count - 1], answer[count - 1])
-  if count > 1 {
-    the_first_runs_take_their_steps(puzzle, answer, count - 1)
-    prove go_together(answer[count - 2], run, 1)
-  } else {
-    prove glass(grid, earlier) == 0
+  the_rest_takes_its_steps(puzzle, answer, laid)
+
+  // The rest can't make room in front by giving up spots on the back layer.
+  prove every y in 0..puzzle.grid.height {
+    glass_in(puzzle.grid, answer[..laid], y, back) <= glass_in(puzzle.grid, answer, y, back)
   }
+}
 
-  if run.heading() is some(heading) {
-    a_run_takes_its_steps(grid, earlier, run, heading, run.length())
+// The first run takes the spot that it starts from, too.
+proof fn the_rest_takes_its_steps(puzzle: Puzzle, answer: [Run], laid: Int) {
+  require puzzle.is_answer(answer) and 0 <= laid <= answer.size
+  claim glass(puzzle.grid, answer)
+    <= glass(puzzle.grid, answer[..laid]) + puzzle.lengths[laid..].sum() + Int(laid == 0)
+  decreases answer.size - laid
+
+  if laid < answer.size {
+    the_rest_takes_its_steps(puzzle, answer, laid + 1)
+    run = answer[laid]
+    if laid > 0 { prove go_together(answer[laid - 1], run, 1) }
+    if run.heading() is some(heading) {
+      a_run_takes_its_steps(puzzle.grid, answer[..laid], run, heading, run.length())
+    }
   }
 }
 
