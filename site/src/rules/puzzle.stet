@@ -29,10 +29,6 @@ pub fn Puzzle.new(shape: Tube, pinned_bends: [Int]) -> Puzzle {
 
   joints = shape.joints()
   prove every index, run in shape.runs {
-    every joint in 0..index { not run.covers(joints[joint]) }
-  }
-
-  prove every index, run in shape.runs {
     every later in index + 1..shape.runs.size { not run.covers(joints[later + 1]) }
   } by {
     prove shape.runs[later].covers(joints[later + 1])
