@@ -6,14 +6,16 @@ import ../rules/space { Heading, Run, Spot }
 // the run that led here, turned so that it points back the way it came.
 pub data Grip { at: Spot, length: Int, open: List<Heading>, behind: Run? }
 
-// Where to press to take a heading. A cell's two layers are too close together for a finger, so the
-// handle for a dip or a rise is out at the cell's corner.
+// Where to press to take a heading.
 pub fn Grip.handle(self, heading: Heading) -> Point {
-  match heading {
-    :dip => Point { x: F64(@at.x) + 0.54, y: F64(@at.y) + 0.54 }
-    :rise => Point { x: F64(@at.x) - 0.36, y: F64(@at.y) - 0.36 }
-    else => point_of(@at.moved(heading, @length))
-  }
+  if heading.axis == :deep { layer_handle(@at) } else { point_of(@at.moved(heading, @length)) }
+}
+
+// A cell's two layers are too close together for a finger, so the handle that dips or rises from a
+// spot is out at the cell's corner.
+pub fn layer_handle(at: Spot) -> Point {
+  offset = if at.layer == space.front { 0.54 } else { -0.36 }
+  Point { x: F64(at.x) + offset, y: F64(at.y) + offset }
 }
 
 pub fn Grip.is_under(self, pointer: Point) -> Bool { pointer.spot(@at.layer) == @at }

@@ -3,6 +3,7 @@ import ../rules/space { Run, Spot }
 import ../rules/tube { Counts }
 import ./brush { Brush }
 import ./chalk
+import ./colors
 import ./frame { Point, point_of }
 import ./glass
 import ./graphite
@@ -61,7 +62,7 @@ fn paint_tube(brush: Brush, runs: [Run?]) {
 fn paint_cells(brush: Brush, board: Board, laid: [Run], counts: Counts) {
   (width, height) = (F64(board.grid.width), F64(board.grid.height))
   middle = Point { x: (width - 1.0) / 2.0, y: (height - 1.0) / 2.0 }
-  brush.tile(middle, width + 0.14, height + 0.14, "#0e0b14")
+  brush.tile(middle, width + 0.14, height + 0.14, colors.board)
   for y in 0..board.grid.height {
     for x in 0..board.grid.width {
       center = Point { x: F64(x), y: F64(y) }
@@ -107,7 +108,7 @@ fn is_crowded(board: Board, pin: Pin) -> Bool {
 // A crowded pin is smaller, and moves toward its layer's corner, so that both can be read.
 fn paint_pin(brush: Brush, pin: Pin, is_crowded: Bool) {
   is_in_front = pin.at.layer == space.front
-  (face, ink) = if is_in_front { (brass, "#241703") } else { ("#050507", brass) }
+  (face, ink) = if is_in_front { (brass, "#241703") } else { (colors.black, brass) }
   (radius, step) = if is_crowded {
     (0.2, if is_in_front { -0.08 } else { 0.08 })
   } else {

@@ -47,6 +47,13 @@ pub fn Brush.haze(self, points: [Point], width: F64, blur: F64, color: Str) {
   @pen.restore()
 }
 
+// Makes some strokes in dashes, and leaves the pen drawing solid lines again.
+pub fn Brush.dashed(self, dash: F64, gap: F64, strokes: fn()) {
+  @pen.set_line_dash([dash, gap])
+  strokes()
+  @pen.set_line_dash(List<F64>())
+}
+
 pub fn Brush.disc(self, center: Point, radius: F64, color: Str) {
   @pen.begin_path()
   @pen.arc(center.x, center.y, radius, 0, tau)

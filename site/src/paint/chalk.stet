@@ -1,14 +1,14 @@
 // A nudge's reason, chalked on the board.
-import browser
+import ../input/grip
 import ../rules/reason { Filling, Placing, Reason }
 import ../rules/space { Grid, Run }
 import ./brush { Brush }
+import ./colors
 import ./frame { Point, point_of }
 import ./torch
 
 const blue = "#32b4ff"
 const red = "#ff5a5a"
-const night = "#0e0b14"
 
 // What the reason leads to. This goes under the glass.
 pub fn conclusion(brush: Brush, grid: Grid, reason: Reason) {
@@ -31,32 +31,26 @@ fn outward(run: Run, found: Placing) -> Run {
   if found.loose_end?.is_forward == false { run.reversed() } else { run }
 }
 
-// A dip is too short to see, so it's drawn out to where its arrow would be, and a rise likewise.
+// A dip or a rise is too short to see, so it's drawn out to where its arrow would be, to the
+// nearest hundredth of a cell.
 fn course(run: Run) -> [Point; 2] {
   (from, to) = (point_of(run.from), point_of(run.to))
-  [
-    from,
-    if run.from.layer == run.to.layer {
-      to
-    } else {
-      from.toward(to, if run.from.layer == space.front { 0.76 } else { 0.82 })
-    },
-  ]
+  if run.from.layer == run.to.layer { return [from, to] }
+  reach = from.distance_to(grip.layer_handle(run.from))
+  [from, from.toward(to, (reach * 100.0).round() / 100.0)]
 }
 
 // A place is a hollow tube, which is black inside if it would be painted.
 fn place(brush: Brush, run: Run) {
   brush.line(course(run), 0.56, blue)
-  brush.line(course(run), 0.42, if run.is_glowing() { "#1d5f8c" } else { "#050507" })
+  brush.line(course(run), 0.42, if run.is_glowing() { "#1d5f8c" } else { colors.black })
   if run.heading() is some(heading) { torch.arrow(brush, course(run)[1], heading, "#f4eefc") }
 }
 
 fn dead_end(brush: Brush, run: Run) {
   [from, to] = course(run)
-  brush.pen.set_line_dash([0.1, 0.16])
-  brush.line([from, to], 0.09, red)
-  brush.pen.set_line_dash(List<F64>())
-  brush.disc(to, 0.24, night)
+  brush.dashed(0.1, 0.16, () => brush.line([from, to], 0.09, red))
+  brush.disc(to, 0.24, colors.board)
   brush.cross(to, 0.13, 0.08, red)
 }
 

@@ -2,6 +2,7 @@
 import browser
 import ../rules/order { Glow, Glows }
 import ./brush { Brush }
+import ./colors
 import ./frame { Point }
 import ./strands { Strand }
 
@@ -10,7 +11,7 @@ const thickness = 0.25
 // A pale rim lets black glass be seen on a dark board.
 pub fn painted(brush: Brush, points: [Point]) {
   brush.line(points, thickness + 0.03, "#8d84a3")
-  brush.line(points, thickness - 0.02, "#050507")
+  brush.line(points, thickness - 0.02, colors.black)
   brush.line(shifted(points, -0.04), 0.03, "rgb(255 255 255 / 0.14)")
 }
 

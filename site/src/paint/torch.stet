@@ -1,8 +1,8 @@
 // The marks that show what the player is doing: the flame, and the ways that it could go.
-import browser
 import ../input/grip { Grip }
 import ../rules/space { Heading, Run, Spot }
 import ./brush { Brush }
+import ./colors
 import ./frame { Point, point_of }
 
 const flame = "#ffb347"
@@ -11,9 +11,7 @@ const ember = "rgb(255 140 40 / 0.9)"
 pub fn options(brush: Brush, grip: Grip) {
   for heading in grip.open {
     handle = grip.handle(heading)
-    brush.pen.set_line_dash([0.01, 0.17])
-    brush.line([point_of(grip.at), handle], 0.075, flame)
-    brush.pen.set_line_dash(List<F64>())
+    brush.dashed(0.01, 0.17, () => brush.line([point_of(grip.at), handle], 0.075, flame))
     brush.disc(handle, 0.21, "#1b1208")
     brush.ring(handle, 0.21, 0.035, flame)
     arrow(brush, handle, heading, flame)
@@ -50,8 +48,6 @@ pub fn held(brush: Brush, run: Run) {
 
 // Where a run from the middle will start.
 pub fn cursor(brush: Brush, at: Spot) {
-  brush.pen.set_line_dash([0.1, 0.12])
-  brush.ring(point_of(at), 0.32, 0.05, flame)
-  brush.pen.set_line_dash(List<F64>())
-  brush.disc(point_of(at), 0.12, if at.layer == space.front { flame } else { "#050507" })
+  brush.dashed(0.1, 0.12, () => brush.ring(point_of(at), 0.32, 0.05, flame))
+  brush.disc(point_of(at), 0.12, if at.layer == space.front { flame } else { colors.black })
 }
