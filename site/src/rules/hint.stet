@@ -33,6 +33,8 @@ pub type Hint = mended(Mistakes) | laid(index: Int)
 pub fn give(edit job: Job, edit marks: Marks, answer: Tube) -> Hint? {
   spec is_its_answer = (old job).bench.puzzle.is_made_from(answer)
 
+  claim job.bench.puzzle == (old job).bench.puzzle
+
   // A hint leaves nothing wrong, and takes off no run or mark that was right.
   claim if is_its_answer {
     job.bench.leads_to(answer.runs) and marks.are_true_of(answer.runs)
