@@ -3,7 +3,7 @@ import test_tabs { becomes_true, css, open_blank_tab, open_tab, role, wait }
 import ./rules/design { Design }
 import ./rules/helpers { tube_of }
 import ./rules/signs { Signs }
-import ./views/seat { store_signs }
+import ./views/seat { board, store_signs }
 
 with test_tabs
 
@@ -14,6 +14,20 @@ test "the shop's sign starts dark, and flickers on" {
   expect tab.color_at(sign, box.width / 2.0, box.height / 2.0).r < 80
   wait(3s)
   expect tab.color_at(sign, box.width / 2.0, box.height / 2.0).r > 80
+}
+
+test "the README's first sign works as it's shown" {
+  tab = open_tab("/")
+  tab.click("Light your first sign")
+  expect tab.texts(css("h1")) == ["Bistro Lentement"]
+  expect tab.texts(css(".note li")).join(" ") == "A 3 6 4 4 3 3 2 2 Z"
+  expect tab.texts(css(".note p")) == ["28 cells glow. No black paint."]
+  expect tab.name_of(board())
+    == "The board. Rows: 0 of 5, 0 of 6, 0 of 4, 0 of 6, 0 of 7. "
+      + "Columns: 0 of 4, 0 of 1, 0 of 5, 0 of 4, 0 of 4, 0 of 5, 0 of 5."
+  for key in ["down", "right", "up", "left", "down", "right", "up", "left"] { tab.press(key) }
+  expect tab.is_visible("The Snail")
+  expect tab.is_visible("8 runs of one glass tube, bent with no hints.")
 }
 
 test "an order opens from its card, and the way back leads to all of them" {
